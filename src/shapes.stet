@@ -1,0 +1,52 @@
+// Positions and shapes on the map, and how KML spells coordinates.
+//
+// Angles are whole numbers of ten-millionths of a degree (about a centimeter), so that the grid's
+// arithmetic is exact.
+
+pub const units_per_degree = 10_000_000
+
+pub type Longitude = Int where -180 * units_per_degree <= it <= 180 * units_per_degree
+pub type Latitude = Int where -90 * units_per_degree <= it <= 90 * units_per_degree
+type Degrees = Decimal(7)
+
+pub data Position { longitude: Longitude, latitude: Latitude }
+
+// A ring's last position repeats its first.
+pub data Polygon { outer: List<Position>, holes: List<List<Position>> = [] }
+pub type Shape = point(Position) | line(List<Position>) | polygon(Polygon)
+
+// Rounds down, as the grid does, so that rounding never carries a position into another square.
+pub fn parse_angle(text: Str) -> Int? {
+  degrees = try Degrees.from_float(try text.to_float(), :floor)
+  degrees.units
+}
+
+// Reads a longitude, a latitude and perhaps an altitude, which is dropped.
+pub fn parse_position(numbers: [Str]) -> Position? {
+  [longitude, latitude, ..] = numbers else return none
+  if numbers.size > 3 { return none }
+  if numbers.get(2) is some(altitude) { _ = try altitude.to_float() }
+  Position {
+    longitude: try Longitude.of(try parse_angle(longitude)),
+    latitude: try Latitude.of(try parse_angle(latitude)),
+  }
+}
+
+// Reads the text of a <coordinates> element. Like Google Earth, it allows spaces around commas.
+pub fn parse_coordinates(text: Str) -> List<Position>? {
+  tightened = text.split(',').map(part => part.trim()).join(",")
+  var positions = List<Position>()
+  for tuple in tightened.words() { positions.push(try parse_position(tuple.split(',').list())) }
+  positions
+}
+
+pub fn format_coordinates(positions: [Position]) -> Text {
+  positions.map(at => "{format_angle(at.longitude)},{format_angle(at.latitude)}").join(" ")
+}
+
+fn format_angle(angle: Int) -> Text { Degrees.units(angle).text().without_trailing_zeros() }
+
+pub fn closed_ring(take positions: List<Position>) -> List<Position> {
+  if positions.first() is some(first) and positions.last() != first { positions.push(first) }
+  positions
+}
