@@ -1,0 +1,21 @@
+test "words are kept, and markup is dropped" {
+  expect from_html("Open <b>daily</b>,  9&nbsp;to 5 &amp; later") == "Open daily, 9 to 5 & later"
+  expect from_html("depth <5 cm, a < b") == "depth <5 cm, a < b"
+}
+
+test "lines, paragraphs and cells stay apart" {
+  expect from_html("one\n\n two<br>three<p>four</p>") == "one\ntwo\nthree\nfour"
+  expect from_html("<table><tr><td>Owner</td><td>Tribe</td></tr></table>") == "Owner\nTribe"
+}
+
+test "links, pictures, comments and code leave nothing behind" {
+  hidden = each(
+    `<a href="#burial;flyto"></a>`,
+    `<img src="burial.jpg" alt="burial">`,
+    "<!-- burial -->",
+    "<script>show('<b>burial</b>')</script>",
+    `<style>.burial { color: red }</style>`,
+    `<iframe src="burial.html"><a href="burial.html"></a></iframe>`,
+  )
+  expect from_html("Museum{hidden}") == "Museum"
+}
