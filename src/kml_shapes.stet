@@ -1,0 +1,92 @@
+// Reads a placemark's shapes from KML's elements.
+import ./element_tree { Element }
+import ./shapes { Polygon, Position, Shape }
+
+pub data BadCoordinates {}
+
+// Returns the tag if it's KML's, or "gx:" and the tag if it's one of Google's extensions. Any other
+// vocabulary's tag is "", so that its <name>, say, isn't taken for KML's.
+pub fn kml_tag(element: Element) -> Text {
+  vocabulary = element.namespace.trim_prefix("http://").trim_prefix("https://")
+  if vocabulary.starts_with("www.google.com/kml/ext/") { return "gx:{element.tag}" }
+  is_kml = vocabulary.is_empty()
+    or vocabulary.starts_with("www.opengis.net/kml/")
+    or vocabulary.starts_with("earth.google.com/kml/")
+  if is_kml { element.tag } else { "" }
+}
+
+// Returns the text of the first child with this tag, or "" if there's none.
+pub fn child_text(parent: Element, tag: Str) -> Str {
+  child = parent.children.first_where(child => kml_tag(child) == tag) else return ""
+  child.text
+}
+
+// Returns the shapes directly in a placemark or a group of shapes, leaving out empty ones.
+pub fn shapes_in(parent: Element) -> List<Shape> {
+  var found = List<Shape>()
+  for element in parent.children {
+    match kml_tag(element) {
+      "Point" => for position in coordinates(element) { found.push(:point(position)) }
+      "LineString" => add_line(edit found, coordinates(element))
+      "LinearRing" => add_polygon(edit found, Polygon { outer: ring(element) })
+      "Polygon" => for outer in rings(element, "outerBoundaryIs") {
+        add_polygon(edit found, Polygon { outer, holes: rings(element, "innerBoundaryIs") })
+      }
+      "gx:Track" | "Track" => add_line(edit found, track(element))
+      "Model" => found.append(shapes_in(element))
+      "Location" => found.push(:point(location(element)))
+      "MultiGeometry" | "gx:MultiTrack" | "MultiTrack" => found.append(shapes_in(element))
+      else => {}
+    }
+  }
+
+  found
+}
+
+fn add_line(edit found: List<Shape>, take positions: List<Position>) {
+  match positions {
+    [] => {}
+    [only] => found.push(:point(only))
+    else => found.push(:line(positions))
+  }
+}
+
+fn add_polygon(edit found: List<Shape>, take polygon: Polygon) {
+  if not polygon.outer.is_empty() { found.push(:polygon(polygon)) }
+}
+
+fn coordinates(shape: Element) -> List<Position> {
+  shapes.parse_coordinates(child_text(shape, "coordinates")) else fail BadCoordinates {}
+}
+
+fn ring(element: Element) -> List<Position> { shapes.closed_ring(coordinates(element)) }
+
+fn rings(polygon: Element, boundary_tag: Str) -> List<List<Position>> {
+  var found = List<List<Position>>()
+  for boundary in polygon.children {
+    if kml_tag(boundary) != boundary_tag { continue }
+    for element in boundary.children {
+      if kml_tag(element) == "LinearRing" { found.push(ring(element)) }
+    }
+  }
+
+  found.retain(positions => not positions.is_empty())
+  found
+}
+
+// A GPS track has an empty <coord> wherever the receiver had no fix.
+fn track(element: Element) -> List<Position> {
+  var positions = List<Position>()
+  for fix in element.children {
+    if kml_tag(fix) is not "gx:coord" | "coord" or fix.text.is_blank() { continue }
+    positions.push(shapes.parse_position(fix.text.words().list()) else fail BadCoordinates {})
+  }
+
+  positions
+}
+
+// Where a 3D model stands.
+fn location(element: Element) -> Position {
+  numbers = [child_text(element, "longitude").trim(), child_text(element, "latitude").trim()]
+  shapes.parse_position(numbers) else fail BadCoordinates {}
+}
