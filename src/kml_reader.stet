@@ -1,0 +1,123 @@
+// Reads the office's KML map into places and folders.
+import ./element_tree { Element, ElementTree }
+import ./heritage_map { Folder, HeritageMap, Label, Place }
+import ./kml_shapes { child_text, kml_tag }
+import ./plain_text
+import ./sharing { Level }
+
+pub type Refusal =
+  | zipped
+  | not_xml(reason: Text)
+  | not_kml
+  | unknown_level(path: Text, level: Text)
+  | bad_coordinates(path: Text)
+
+pub fn Refusal.message(self) -> Text {
+  match self {
+    :zipped => "this is a KMZ or another zip file; save the map as KML"
+    :not_xml(reason) => "the XML can't be read: {reason}"
+    :not_kml => "this isn't a KML map"
+    :unknown_level(path, level) =>
+      "\"{path}\" has the sharing level \"{level}\"; use public, restricted or withheld"
+    :bad_coordinates(path) => "\"{path}\" has coordinates that aren't a longitude and a latitude"
+  }
+}
+
+pub fn read(source: [u8]) -> HeritageMap {
+  if source.starts_with("PK") { fail Refusal.zipped }
+  root = ElementTree.parse(source) catch e { fail Refusal.not_xml(e.reason) }
+  if kml_tag(root) != "kml" { fail Refusal.not_kml }
+
+  var map = HeritageMap {}
+  read_children(edit map, root, "", [])
+  map
+}
+
+type Role = folder | place | other
+
+// Overlays, links and tours count as places with no shape, so that their names are protected too.
+table role(tag: Str) -> Role {
+  "Document" or "Folder"               => :folder
+  "Placemark" or "GroundOverlay" or "PhotoOverlay" or "ScreenOverlay" => :place
+  "NetworkLink" or "gx:Tour" or "Tour" => :place
+  else                                 => :other
+}
+
+// `enclosing` has the levels of the parent and of all that's around it.
+fn read_children(edit map: HeritageMap, parent: Element, parent_path: Str, enclosing: [Level]) {
+  for element in parent.children {
+    match role(kml_tag(element)) {
+      :folder => {
+        label = read_label(element, parent_path)
+        levels = enclosing + read_levels(element, label.path)
+        map.folders.push(Folder { label, levels })
+        read_children(edit map, element, label.path, levels)
+      }
+      :place => {
+        map.places.push(read_place(element, parent_path, enclosing))
+        read_children(edit map, element, parent_path, [:withheld])
+      }
+
+      // A place in anything but a folder, such as a tour's update, isn't on the map that staff see.
+      :other => read_children(edit map, element, parent_path, [:withheld])
+    }
+  }
+}
+
+fn read_place(element: Element, parent_path: Str, enclosing: [Level]) -> Place {
+  label = read_label(element, parent_path)
+  shapes = kml_shapes.shapes_in(element) catch _ { fail Refusal.bad_coordinates(label.path) }
+  Place { label, own_levels: read_levels(element, label.path), enclosing_levels: enclosing, shapes }
+}
+
+fn read_label(element: Element, parent_path: Str) -> Label {
+  name = plain_text.one_line(child_text(element, "name"))
+  shown = if name.is_empty() { "(no name)" } else { name }
+  path = if parent_path.is_empty() { shown } else { "{parent_path} / {shown}" }
+  description = element.children
+    .first_where(child => kml_tag(child) == "description")
+    .map(found => plain_text.from_html(inner_html(found)))
+  Label { path, name, description: description else "" }
+}
+
+// Some programs write a description's HTML as elements, without escaping it.
+fn inner_html(element: Element) -> Text {
+  var source = element.text
+  for child in element.children {
+    source.add("<{child.tag}>{inner_html(child)}</{child.tag}>{child.tail}")
+  }
+
+  source
+}
+
+// A misspelled level is refused, since ignoring one on a folder could expose what's in it.
+fn read_levels(feature: Element, path: Str) -> List<Level> {
+  var levels = List<Level>()
+  for fields in feature.children {
+    if kml_tag(fields) != "ExtendedData" { continue }
+    for value in sharing_values(fields) {
+      if value.is_blank() { continue }
+      levels.push(sharing.parse_level(value) else fail Refusal.unknown_level(path, value.trim()))
+    }
+  }
+
+  levels
+}
+
+// KML has three ways to write a field: <Data name="sharing"><value>, <SimpleData name="sharing">
+// inside <SchemaData>, and an element of one's own, such as <office:sharing>.
+fn sharing_values(element: Element) -> List<Text> {
+  if not is_sharing(element.name_attribute) and not is_sharing(element.tag) {
+    return element.children.flat_map(child => sharing_values(child))
+  }
+
+  var values: List<Text> = [element.text]
+  for child in element.children {
+    if child.tag != "displayName" { values.push(inner_html(child)) }
+    values.push(child.tail)
+  }
+
+  values
+}
+
+fn is_sharing(field_name: Str) -> Bool { field_name.trim().equals_no_case_ascii("sharing") }
