@@ -1,0 +1,157 @@
+// The fixed grid, and the squares that a shape touches.
+//
+// The grid starts at longitude 0 and latitude 0. A square has its south and west sides but not its
+// north and east ones, except at the north pole and the 180th meridian, where the grid ends.
+import ./shapes { Latitude, Longitude, Position, Shape, units_per_degree }
+
+// A square's side is 0.02 degrees. It isn't an option, because copies on different grids could be
+// laid over each other to narrow a place down.
+pub const side = units_per_degree / 50
+
+const last_column = 180 * units_per_degree / side - 1
+const last_row = 90 * units_per_degree / side - 1
+
+pub type Column = Int where -last_column - 1 <= it <= last_column
+pub type Row = Int where -last_row - 1 <= it <= last_row
+
+// Squares that are side by side in one row, including both ends. Sets of squares are kept as runs,
+// so that a large territory takes memory for its edge and not for its area.
+pub data Run { row: Row, west: Column, east: Column }
+
+pub fn column_of(longitude: Longitude) -> Column {
+  claim result * side <= longitude
+  claim longitude < (result + 1) * side or (longitude == 1_800_000_000 and result == 8999)
+
+  min(longitude.floor_div(side), last_column)
+}
+
+pub fn row_of(latitude: Latitude) -> Row {
+  claim result * side <= latitude
+  claim latitude < (result + 1) * side or (latitude == 900_000_000 and result == 4499)
+
+  min(latitude.floor_div(side), last_row)
+}
+
+pub fn square_of(position: Position) -> Run {
+  column = column_of(position.longitude)
+  Run { row: row_of(position.latitude), west: column, east: column }
+}
+
+pub spec fn has_square(runs: [Run], row: Int, column: Int) -> Bool {
+  any run in runs { run.row == row and run.west <= column <= run.east }
+}
+
+// Returns the same squares as the fewest runs, from south to north and then from west to east. So
+// the result doesn't show how many places there were, or in what order.
+pub fn merge(runs: [Run]) -> List<Run> {
+  claim every row: Int, column: Int {
+    has_square(result, row, column) == has_square(runs, row, column)
+  }
+
+  sorted = runs.sorted_by(run => (run.row, run.west))
+  var merged = List<Run>()
+  for at, run in sorted {
+    invariant every row: Int, column: Int {
+      has_square(merged, row, column) == has_square(sorted[..at], row, column)
+    }
+
+    add_run(edit merged, run)
+  }
+
+  merged
+}
+
+// Lengthens the last run if the new one starts in it or right after it.
+fn add_run(edit runs: List<Run>, run: Run) {
+  claim every row: Int, column: Int {
+    has_square(runs, row, column)
+      == (has_square(old runs, row, column) or (run.row == row and run.west <= column <= run.east))
+  }
+
+  if edit runs.last() is some(last)
+      and last.row == run.row
+      and last.west <= run.west <= last.east + 1 {
+    last.east = max(last.east, run.east)
+  } else {
+    runs.push(run)
+  }
+}
+
+// Returns the squares that any part of the shape is in. A polygon's holes are filled, since they
+// would tell more about it.
+pub fn cover(shape: Shape) -> List<Run> {
+  match shape {
+    :point(position) => [square_of(position)]
+    :line(positions) => merge(cover_line(positions))
+    :polygon(polygon) => merge(cover_line(polygon.outer) + cover_inside(polygon.outer))
+  }
+}
+
+// A straight stretch of a line, whichever way it was drawn.
+type Segment { south: Position, north: Position } where south.latitude <= north.latitude
+
+fn Segment.between(a: Position, b: Position) -> Segment {
+  if a.latitude <= b.latitude {
+    Segment { south: a, north: b }
+  } else {
+    Segment { south: b, north: a }
+  }
+}
+
+// Returns the columns just below and just at the line where the segment leaves `row` to the north.
+// They differ only if it heads east through a corner of the grid.
+fn Segment.crossing(self, row: Row) -> (Column, Column) {
+  require @south.latitude < (row + 1) * side <= @north.latitude
+
+  rise = @north.latitude - @south.latitude
+  eastward = (@north.longitude - @south.longitude) * ((row + 1) * side - @south.latitude)
+  just_before = if eastward > 0 { eastward - 1 } else { eastward }
+  (
+    column_of(@south.longitude + just_before.floor_div(rise)),
+    column_of(@south.longitude + eastward.floor_div(rise)),
+  )
+}
+
+fn cover_line(positions: [Position]) -> List<Run> {
+  var runs = positions.map(position => square_of(position))
+  for i in 1..positions.size {
+    segment = Segment.between(positions[i - 1], positions[i])
+    top_row = row_of(segment.north.latitude)
+    var entered = column_of(segment.south.longitude)
+    for row in row_of(segment.south.latitude)..top_row {
+      (left, next) = segment.crossing(row)
+      runs.push(run_between(row, entered, left))
+      entered = next
+    }
+
+    runs.push(run_between(top_row, entered, column_of(segment.north.longitude)))
+  }
+
+  runs
+}
+
+fn run_between(row: Row, a: Column, b: Column) -> Run {
+  Run { row, west: min(a, b), east: max(a, b) }
+}
+
+// A square that the ring doesn't touch is all inside or all outside, so it's enough to test along
+// the top of each row. Whatever the ring winds around is inside, even where it crosses itself.
+fn cover_inside(ring: [Position]) -> List<Run> {
+  var crossings = List<(Row, Column, Int)>()
+  for i in 1..ring.size {
+    segment = Segment.between(ring[i - 1], ring[i])
+    direction = (ring[i].latitude - ring[i - 1].latitude).sign()
+    for row in row_of(segment.south.latitude)..row_of(segment.north.latitude) {
+      crossings.push((row, segment.crossing(row).0, direction))
+    }
+  }
+
+  crossings.sort()
+  var runs = List<Run>(), winding = 0
+  for i, (row, column, direction) in crossings {
+    if winding != 0 { runs.push(run_between(row, crossings[i - 1].1, column)) }
+    winding += direction
+  }
+
+  runs
+}
