@@ -1,0 +1,64 @@
+import ./heritage_map { HeritageMap, Label, Place }
+import ./kml_reader
+import ./samples { description, folder, kml, placemark, point }
+
+fn copy_of(body: Str) -> Text { write(disclosure.disclose(kml_reader.read(kml(body)))) }
+
+test "a restricted point becomes its square, and a withheld one leaves no trace" {
+  restricted = placemark("Eagle Rock", "restricted", point("-120.511,46.253"))
+  expect copy_of(restricted).contains(
+    "<coordinates>-120.52,46.24 -120.5,46.24 -120.5,46.26 -120.52,46.26 -120.52,46.24</coordinates>"
+  )
+  expect copy_of(restricted + placemark("Burial", each("withheld", ""), point("1,2")))
+    == copy_of(restricted)
+}
+
+test "the copy doesn't show how many places a square has, or their folders" {
+  one = placemark("a", "restricted", point("1.001,2.001"))
+  another = placemark("b", "public", point("1.019,2.019"))
+  expect copy_of(folder("Graves", "restricted", another + one)) == copy_of(one)
+}
+
+test "nothing but the approved fields is copied, even from a public place" {
+  level = each("public", "restricted")
+  extra = each(
+    "<LookAt><longitude>1.234</longitude><latitude>2.345</latitude></LookAt>",
+    "<Camera><longitude>1.234</longitude><latitude>2.345</latitude></Camera>",
+    "<Region><LatLonAltBox><north>2.345</north></LatLonAltBox></Region>",
+    "<Snippet>x</Snippet><address>x</address><styleUrl>#x</styleUrl><!-- x -->",
+    "<Style><IconStyle><Icon><href>x.png</href></Icon></IconStyle></Style>",
+    "<TimeStamp><when>2020</when></TimeStamp>",
+    `<ExtendedData><Data name="elder"><value>x</value></Data></ExtendedData>`,
+    `<description xmlns="urn:other">x</description>`,
+    description(`<img src="x.jpg">`),
+  )
+  expect copy_of(placemark("a", level, extra + point("1,2,300")))
+    == copy_of(placemark("a", level, point("1,2")))
+}
+
+fn read_back(label: Label, shapes: [Shape]) -> Place {
+  map = HeritageMap { places: [Place { label, own_levels: [:public], shapes }] }
+  kml_reader.read(write(disclosure.disclose(map))).places[0]
+}
+
+test "public shapes read back the same" (a: Position, b: Position, c: Position) {
+  ring: List<Position> = [a, b, c, a]
+  all: List<Shape> = [
+    :point(a),
+    :line([b, c]),
+    :polygon(Polygon { outer: ring, holes: [ring, ring] }),
+  ]
+  expect read_back(Label {}, all).shapes == all
+}
+
+const somewhere = Shape.point(Position { longitude: 0, latitude: 0 })
+
+test "public text can't turn into markup" {
+  text = each(`<img src="a.jpg"> &amp; "it's"`, "]]></description></name>", "Tsé Bitʼaʼí")
+  label = read_back(Label { name: text, description: "{text}\n{text}" }, [somewhere]).label
+  expect label.name == text and label.description == "{text}\n{text}"
+}
+
+test "any text makes a file that can be read" (name: Text, description: Text) {
+  expect read_back(Label { name, description }, [somewhere]).shapes == [somewhere]
+}
