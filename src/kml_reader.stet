@@ -11,6 +11,7 @@ pub type Refusal =
   | not_kml
   | unknown_level(path: Text, level: Text)
   | bad_coordinates(path: Text)
+  | crosses_meridian(path: Text)
 
 pub fn Refusal.message(self) -> Text {
   match self {
@@ -20,6 +21,7 @@ pub fn Refusal.message(self) -> Text {
     :unknown_level(path, level) =>
       "\"{path}\" has the sharing level \"{level}\"; use public, restricted or withheld"
     :bad_coordinates(path) => "\"{path}\" has coordinates that aren't a longitude and a latitude"
+    :crosses_meridian(path) => "\"{path}\" crosses the 180th meridian; split it in two there"
   }
 }
 
@@ -67,7 +69,15 @@ fn read_children(edit map: HeritageMap, parent: Element, parent_path: Str, enclo
 fn read_place(element: Element, parent_path: Str, enclosing: [Level]) -> Place {
   label = read_label(element, parent_path)
   shapes = kml_shapes.shapes_in(element) catch _ { fail Refusal.bad_coordinates(label.path) }
-  Place { label, own_levels: read_levels(element, label.path), enclosing_levels: enclosing, shapes }
+  own_levels = read_levels(element, label.path)
+  place = Place { label, own_levels, enclosing_levels: enclosing, shapes }
+
+  // The grid doesn't wrap, so such a shape's squares would go the long way around and miss it.
+  if place.level() == :restricted and place.shapes.any(shape => shape.crosses_180th_meridian()) {
+    fail Refusal.crosses_meridian(place.label.path)
+  }
+
+  place
 }
 
 fn read_label(element: Element, parent_path: Str) -> Label {

@@ -63,3 +63,14 @@ test "a refusal says what's wrong and where" {
   expect read("<kml>") fails :not_xml(_)
   expect read("<gpx/>") fails :not_kml
 }
+
+test "a restricted line across the 180th meridian is refused until it's split" {
+  across = "<LineString><coordinates>179.9,52 -179.9,52</coordinates></LineString>"
+  expect read(kml(placemark("Route", "restricted", across))) fails :crosses_meridian("Route")
+  expect levels(placemark("Route", "public", across)) == [:public]
+
+  west = "<LineString><coordinates>179.9,52 180,52</coordinates></LineString>"
+  east = "<LineString><coordinates>-180,52 -179.9,52</coordinates></LineString>"
+  expect levels(placemark("Route", "restricted", "<MultiGeometry>{west}{east}</MultiGeometry>"))
+    == [:restricted]
+}

@@ -15,6 +15,15 @@ pub data Position { longitude: Longitude, latitude: Latitude }
 pub data Polygon { outer: List<Position>, holes: List<List<Position>> = [] }
 pub type Shape = point(Position) | line(List<Position>) | polygon(Polygon)
 
+// Returns the positions along a shape, leaving out a polygon's holes.
+pub fn Shape.outline(self) -> List<Position> {
+  match self {
+    :point(position) => [position]
+    :line(positions) => positions
+    :polygon(polygon) => polygon.outer
+  }
+}
+
 // Rounds down, as the grid does, so that rounding never carries a position into another square.
 pub fn parse_angle(text: Str) -> Int? {
   degrees = try Degrees.from_float(try text.to_float(), :floor)
@@ -49,4 +58,16 @@ fn format_angle(angle: Int) -> Text { Degrees.units(angle).text().without_traili
 pub fn closed_ring(take positions: List<Position>) -> List<Position> {
   if positions.first() is some(first) and positions.last() != first { positions.push(first) }
   positions
+}
+
+// A viewer draws a stretch of more than half the globe the short way, across the 180th meridian.
+pub fn Shape.crosses_180th_meridian(self) -> Bool {
+  positions = @outline()
+  for i in 1..positions.size {
+    if (positions[i].longitude - positions[i - 1].longitude).abs() > 180 * units_per_degree {
+      return true
+    }
+  }
+
+  false
 }
