@@ -1,0 +1,67 @@
+fn is_found(phrase: Str, text: Str) -> Bool { Finder([phrase]).find(text) == [0] }
+
+test "a name is found whatever its case, spacing and punctuation" {
+  text = each(
+    "Past EAGLE ROCK.",
+    "eagle\nrock's north side",
+    "(Eagle-Rock)",
+    "eaglerock",
+    "nearEagleRock2.jpg",
+    "Ea\u{ad}gle\u{200b}Rock",
+    "Ｅａｇｌｅ Rock",
+  )
+  expect is_found("Eagle Rock", text)
+  expect is_found("45-KI-123", "site 45ki123")
+}
+
+test "a name is found without its accents and glottal stops" {
+  expect is_found("Tsé Bitʼaʼí", each("Tse Bitai", "TSE\u{301} BIT'A’I"))
+  expect is_found("Łeezh", "leezh")
+  expect is_found("sdukʷalbixʷ", "Sdukwalbixw")
+  expect is_found("ʔalʔal", "the 'al'al")
+  expect is_found("ᓄᓇᕗᑦ", "ᓄᓇᕗᑦᒥ")
+}
+
+test "part of a word or of a name isn't a match" {
+  expect not is_found("Ash", each("Washington", "Ashford", "cash"))
+  expect not is_found("Site 1", "Site 12")
+  expect not is_found("Eagle Rock", each("Eagle", "Eagle and rock", ""))
+  expect not is_found(each("", " ?! "), "What?!")
+}
+
+test "names that overlap are all found, each once" {
+  finder = Finder(["Rock Creek", "Eagle Rock", "eagle", "EAGLE"])
+  expect finder.find("Eagle Rock Creek, Eagle Rock") == [2, 1, 0]
+}
+
+table Word | text: Str {
+  a        | "a"
+  b        | "b"
+  ab       | "ab"
+  ba       | "ba"
+}
+
+fn spelled(words: [Word], gap: Str) -> Text { words.map(word => word.text).join(gap) }
+
+test "it agrees with trying every stretch of words" (phrases: List<List<Word>>, text: List<Word>) {
+  var expected = Set<Size>()
+  for start in 0..text.size {
+    for end in start + 1..=text.size {
+      stretch = spelled(text[start..end], "")
+      if phrases.find_where(phrase => spelled(phrase, "") == stretch) is some(at) {
+        expected.add(at)
+      }
+    }
+  }
+
+  finder = Finder(phrases.map(phrase => spelled(phrase, "-")))
+  expect finder.find(spelled(text, " ")) == expected.keys()
+}
+
+test "a name with a letter in it is found between any two texts" (
+  before: Text,
+  rest: Text,
+  after: Text,
+) {
+  expect is_found("x{rest}", "{before} x{rest} {after}")
+}
