@@ -12,6 +12,15 @@ pub data Label {
   description: Text = "",
 }
 
+pub type Field = name | description
+
+pub fn Label.text(self, field: Field) -> Str {
+  match field {
+    :name => @name
+    :description => @description
+  }
+}
+
 pub data Place {
   label: Label,
   own_levels: List<Level>,

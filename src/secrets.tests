@@ -1,0 +1,23 @@
+import ./kml_reader
+import ./samples { description, folder, kml, placemark }
+
+fn found(body: Str, text: Str) -> List<Secret> {
+  Secrets.of(kml_reader.read(kml(body))).found_in(text)
+}
+
+test "a place's name and description are secret unless the place is public" {
+  told = description("Where the <i>elders</i> fasted.")
+  text = "Eagle Rock is where the elders fasted"
+  expect found(placemark("Eagle Rock", each("restricted", "withheld", ""), told), text) == [
+    Secret { path: "Eagle Rock", field: :name },
+    Secret { path: "Eagle Rock", field: :description },
+  ]
+  expect found(placemark("Eagle Rock", "public", told), text).is_empty()
+}
+
+test "a folder's name is secret if it's protected, or inside one that is" {
+  inner = folder("North Graves", "", "")
+  expect found(folder("Sites", "restricted", inner), "by the north graves")
+    == [Secret { path: "Sites / North Graves", field: :name }]
+  expect found(folder("Sites", each("public", ""), inner), "sites by the north graves").is_empty()
+}
