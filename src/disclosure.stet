@@ -2,7 +2,7 @@
 import ./grid { Run, has_square }
 import ./heritage_map { HeritageMap, Place }
 import ./secrets { Secrets }
-import ./shapes { Shape }
+import ./shapes { Position, Shape }
 
 // The approved fields.
 pub data PublicPlace { name: Text, description: Text, shapes: List<Shape> }
@@ -22,8 +22,9 @@ pub fn disclose(map: HeritageMap) -> Disclosure {
 
   // No text is copied in which the search finds a protected name or description.
   claim every shown in result.places {
-    (shown.name == "" or Secrets.of(map).found_in(shown.name).is_empty())
-      and (shown.description == "" or Secrets.of(map).found_in(shown.description).is_empty())
+    (shown.name == "" or Secrets.of(map.protected_labels()).found_in(shown.name).is_empty())
+      and (shown.description == ""
+        or Secrets.of(map.protected_labels()).found_in(shown.description).is_empty())
   }
 
   // No public shape is lost.
@@ -42,7 +43,7 @@ pub fn disclose(map: HeritageMap) -> Disclosure {
   }
 
   Disclosure {
-    places: public_places(map.places, Secrets.of(map)),
+    places: public_places(map.places, Secrets.of(map.protected_labels())),
     squares: restricted_squares(map.places),
   }
 }
@@ -71,8 +72,10 @@ fn restricted_squares(places: [Place]) -> List<Run> {
       == any place in places { has_square(squares_for(place), row, column) }
   }
 
-  grid.merge(places.flat_map(place => squares_for(place)))
+  grid.merge(squares_by_place(places).flat_map(squares => squares))
 }
+
+fn squares_by_place(places: [Place]) -> List<List<Run>> { places.map(place => squares_for(place)) }
 
 fn squares_for(place: Place) -> List<Run> {
   claim every row: Int, column: Int {
@@ -83,4 +86,64 @@ fn squares_for(place: Place) -> List<Run> {
 
   if place.level() != :restricted { return [] }
   place.shapes.flat_map(shape => grid.cover(shape))
+}
+
+// This restates the grid's definition, and doesn't use the code that finds a square.
+pub spec fn are_in_one_square(a: Position, b: Position) -> Bool {
+  min(a.longitude.floor_div(200_000), 8999) == min(b.longitude.floor_div(200_000), 8999)
+    and min(a.latitude.floor_div(200_000), 4499) == min(b.latitude.floor_div(200_000), 4499)
+}
+
+pub spec fn is_move_within_square(before: [Shape], after: [Shape]) -> Bool {
+  before is [:point(from)] and after is [:point(to)] and are_in_one_square(from, to)
+}
+
+// Nothing has changed, except that a restricted point may have moved within its square, and a
+// withheld place may have any shape, anywhere.
+pub spec fn is_unseen_move(before: Place, after: Place) -> Bool {
+  before.label == after.label
+    and before.own_levels == after.own_levels
+    and before.enclosing_levels == after.enclosing_levels
+    and match before.level() {
+      :public => before.shapes == after.shapes
+      :restricted =>
+        before.shapes == after.shapes or is_move_within_square(before.shapes, after.shapes)
+      :withheld => true
+    }
+}
+
+pub proof fn moves_are_not_disclosed(before: HeritageMap, after: HeritageMap) {
+  require before.folders == after.folders, before.places.size == after.places.size
+  require every i in 0..before.places.size { is_unseen_move(before.places[i], after.places[i]) }
+
+  claim if disclose(before) returns first and disclose(after) returns second {
+    identical(first, second)
+  }
+
+  if disclose(before) returns _ and disclose(after) returns _ {
+    prove every i in 0..before.places.size { before.places[i].level() == after.places[i].level() }
+    prove every i in 0..before.places.size {
+      identical(squares_for(before.places[i]), squares_for(after.places[i]))
+    }
+
+    prove identical(squares_by_place(before.places), squares_by_place(after.places))
+    prove identical(restricted_squares(before.places), restricted_squares(after.places))
+    filter_map_same(before.places, after.places, place => place.protected_label())
+    prove identical(
+      heritage_map.labels_of_places(before.places),
+      heritage_map.labels_of_places(after.places),
+    )
+    prove identical(before.protected_labels(), after.protected_labels())
+    spec secrets = Secrets.of(before.protected_labels())
+    filter_map_same(before.places, after.places, place => public_part(place, secrets))
+    prove identical(public_places(before.places, secrets), public_places(after.places, secrets))
+  }
+}
+
+proof fn filter_map_same<T: Exact, U: Exact>(a: [T], b: [T], f: fn(T) -> U?) {
+  require a.size == b.size, every i in 0..a.size { identical(f(a[i]), f(b[i])) }
+
+  claim identical(a.filter_map(f), b.filter_map(f))
+
+  if a.size > 0 { filter_map_same(a[..a.size - 1], b[..b.size - 1], f) }
 }

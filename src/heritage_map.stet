@@ -30,5 +30,33 @@ pub data Place {
 
 pub fn Place.level(self) -> Level { sharing.level_of_place(@own_levels, @enclosing_levels) }
 
+pub fn Place.protected_label(self) -> Label? {
+  if @level() != :public { @label } else { none }
+}
+
 // `levels` has the folder's own, and those of the folders around it.
 pub data Folder { label: Label, levels: List<Level> }
+
+// A folder with no level isn't protected, since its name, such as "Trails", is only for filing.
+pub fn Folder.protected_label(self) -> Label? {
+  if sharing.strictest(@levels) != :public { @label } else { none }
+}
+
+pub fn HeritageMap.protected_labels(self) -> List<Label> {
+  claim every place in @places { place.level() == :public or result.has(place.label) }
+  claim every folder in @folders {
+    folder.levels.all(level => level == :public) or result.has(folder.label)
+  }
+
+  claim identical(result, labels_of_places(@places) + labels_of_folders(@folders))
+
+  labels_of_places(@places) + labels_of_folders(@folders)
+}
+
+pub fn labels_of_places(places: [Place]) -> List<Label> {
+  places.filter_map(place => place.protected_label())
+}
+
+pub fn labels_of_folders(folders: [Folder]) -> List<Label> {
+  folders.filter_map(folder => folder.protected_label())
+}

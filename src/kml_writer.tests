@@ -1,3 +1,4 @@
+import ./grid
 import ./heritage_map { HeritageMap, Label, Place }
 import ./kml_reader
 import ./samples { description, folder, kml, placemark, point }
@@ -61,4 +62,26 @@ test "public text can't turn into markup" {
 
 test "any text makes a file that can be read" (name: Text, description: Text) {
   expect read_back(Label { name, description }, [somewhere]).shapes == [somewhere]
+}
+
+// Offsets are in trillionths of a degree, which is finer than positions are kept.
+type Offset = Int where 0 <= it < 20_000_000_000
+type Trillionths = Decimal(12)
+
+fn point_in_square(column: Int, row: Int, offset: (Offset, Offset)) -> Text {
+  longitude = Trillionths.units(column * 20_000_000_000 + offset.0)
+  latitude = Trillionths.units(row * 20_000_000_000 + offset.1)
+  point("{longitude.text()},{latitude.text()}")
+}
+
+test "a restricted point can be moved in its square, and renamed, unseen" (
+  column: grid.Column,
+  row: grid.Row,
+  offset: (Offset, Offset),
+) {
+  museum = placemark("Museum", "public", point("1,2"))
+  at_corner = placemark("Eagle Rock", "restricted", point_in_square(column, row, (0, 0)))
+  moved =
+    placemark("Spring", "restricted", description("Cold") + point_in_square(column, row, offset))
+  expect copy_of(museum + at_corner) == copy_of(moved + museum)
 }

@@ -1,7 +1,6 @@
 // The names and descriptions of protected places and folders, which mustn't appear in public text.
-import ./heritage_map { Field, HeritageMap, Label }
+import ./heritage_map { Field, Label }
 import ./phrases { Finder }
-import ./sharing
 
 // Which text it is, and where staff can find it.
 pub data Secret { path: Text, field: Field }
@@ -9,9 +8,9 @@ pub data Secret { path: Text, field: Field }
 // The finder's phrases are in the same order as `all`.
 pub type Secrets { all: List<Secret>, finder: Finder }
 
-pub fn Secrets.of(map: HeritageMap) -> Secrets {
+pub fn Secrets.of(labels: [Label]) -> Secrets {
   var all = List<Secret>(), texts = List<Text>()
-  for label in protected_labels(map) {
+  for label in labels {
     for field in Field.all {
       all.push(Secret { path: label.path, field })
       texts.push(label.text(field))
@@ -23,11 +22,4 @@ pub fn Secrets.of(map: HeritageMap) -> Secrets {
 
 pub fn Secrets.found_in(self, text: Str) -> List<Secret> {
   @finder.find(text).map(index => @all[index])
-}
-
-// A folder with no level isn't protected, since its name, such as "Trails", is only for filing.
-fn protected_labels(map: HeritageMap) -> List<Label> {
-  places = map.places.filter_map(place => if place.level() != :public { place.label } else { none })
-  folders = map.folders.filter(folder => sharing.strictest(folder.levels) != :public)
-  places + folders.map(folder => folder.label)
 }
