@@ -1,34 +1,60 @@
-// heritage-map MAP --copy FILE
+// heritage-map MAP --copy FILE --review FILE
 import cli
 import io
 import system
 import ./disclosure
 import ./kml_reader
 import ./kml_writer
+import ./review { Review }
 
 // Makes an outside copy of a KML map, with restricted places replaced by coarse areas.
 data Options {
   map: cli.File,
   shared: cli.File,  // where to write the KML to share
+  review: cli.File,  // where to write the private review
 }
 
-Options is cli.Cli { map as "MAP", shared as "--copy FILE" }
+Options is cli.Cli {
+  map as "MAP", shared as "--copy FILE", review as "--review FILE"
+}
 
-table Exit    | code: u8 {
-  ready       | 0
-  refused_map | 1
-  failed      | 2
+table Exit     | code: u8 {
+  ready        | 0
+  refused_map  | 1
+  failed       | 2
+  needs_review | 3
 }
 
 type SameFile {}
 
+// The copy is only ever saved after its review, and there's no other way to write a file.
+claim before io.save(_, _, _) { io.save_private returned _ }
+claim never uses files except [files.read, io.save, io.save_private, io.remove]
+
 fn run(options: Options) -> Exit {
-  (map_path, copy_path) = (options.map.path(), options.shared.path())
-  if io.is_same_file(map_path, copy_path) { fail SameFile {} }
+  (map_path, copy_path, review_path) =
+    (options.map.path(), options.shared.path(), options.review.path())
+  if io.is_same_file(map_path, copy_path)
+      or io.is_same_file(map_path, review_path)
+      or io.is_same_file(copy_path, review_path) {
+    fail SameFile {}
+  }
 
   map = kml_reader.read(io.read(map_path))
-  io.save(copy_path, kml_writer.write(disclosure.disclose(map)))
-  :ready
+  shared = kml_writer.write(disclosure.disclose(map))
+  review = Review.of(map)
+  io.save_private(review_path, review.report())
+
+  // Two names for a new file can't be compared until it exists. The review mustn't be left under
+  // the copy's name, where it might be sent out.
+  if io.is_same_file(copy_path, review_path) {
+    io.remove(copy_path)
+    fail SameFile {}
+  }
+
+  io.save(copy_path, shared)
+  Console.print(review.summary())
+  if review.finding_count() == 0 { :ready } else { :needs_review }
 }
 
 fn report(exit: Exit, message: Str) -> u8 {
@@ -41,7 +67,8 @@ fn main() -> u8 {
     return match e {
       kml_reader.Refusal(refusal) =>
         report(:refused_map, "nothing was written: {refusal.message()}")
-      SameFile(_) => report(:failed, "the map and the copy must be different files")
+      SameFile(_) =>
+        report(:failed, "the map, the copy and the review must be three different files")
       io.Error(error) => report(:failed, "{error}")
     }
   }

@@ -1,6 +1,6 @@
 // These tests run the real main on a simulated machine.
-import server/scenarios { CommandResult, read_file, run_command, write_file }
-import ./samples { folder, kml, placemark, point }
+import server/scenarios { CommandResult, check_all_or_nothing, read_file, run_command, write_file }
+import ./samples { description, folder, kml, placemark, point }
 
 fn office_map() -> Text {
   kml(
@@ -15,11 +15,15 @@ fn with_tool(scene: fn()) {
 
 fn contents(path: Str) -> Text { read_file(path) else panic("{path} wasn't written") }
 
-const share = "map.kml --copy copy.kml"
+const share = "map.kml --copy copy.kml --review review.txt"
 
 test "the copy has the public place and an area" with scenarios {
   with_tool(() => {
-    expect run_command(share).exit_code == 0
+    expect run_command(share) == CommandResult {
+      stdout: "Places: 1 public, 1 restricted, 0 withheld. Nothing to review.\n",
+    }
+
+    expect contents("review.txt").starts_with("PRIVATE")
     shared = contents("copy.kml")
     expect shared.contains("Museum") and shared.contains("Consultation area 1")
     expect not shared.contains("Eagle") and not shared.contains("46.253")
@@ -39,14 +43,46 @@ test "a map that's refused leaves the last copy as it was" with scenarios {
 
 test "the office's map is never overwritten" with scenarios {
   with_tool(() => {
-    expect run_command("map.kml --copy ./map.kml").exit_code == 2
+    outputs = each("--copy ./map.kml --review review.txt", "--copy copy.kml --review ./map.kml")
+    expect run_command("map.kml {outputs}").exit_code == 2
     expect contents("map.kml") == office_map()
   })
 }
 
 test "a missing map is reported" with scenarios {
   with_tool(() => {
-    expect run_command("x --copy copy.kml")
+    expect run_command("x --copy copy.kml --review review.txt")
       == CommandResult { exit_code: 2, stderr: "heritage-map: \"x\": no such file or folder\n" }
   })
+}
+
+test "a withheld name goes to the review, and not to the copy or the screen" with scenarios {
+  with_tool(() => {
+    overlook = placemark("Overlook", "public", description("Faces Eagle Rock") + point("1,2"))
+    write_file("map.kml", kml(overlook + placemark("Eagle Rock", "withheld", point("3,4"))))
+    summary = "Places: 1 public, 0 restricted, 1 withheld. 1 item to review.\n"
+    expect run_command(share) == CommandResult { exit_code: 3, stdout: summary }
+    expect contents("review.txt").contains("Faces Eagle Rock")
+    expect contents("copy.kml").contains("Overlook") and not contents("copy.kml").contains("Faces")
+  })
+}
+
+test "the review is never left under the copy's name" with scenarios {
+  with_tool(() => {
+    last_copy: Text? = each(none, "last year's")
+    if last_copy is some(text) { write_file("out", text) }
+    expect run_command("map.kml --copy out --review ./out").exit_code == 2
+    expect read_file("out") == last_copy
+  })
+}
+
+test "there's no copy if the review can't be saved" with scenarios {
+  with_tool(() => {
+    expect run_command("map.kml --copy copy.kml --review missing/review.txt").exit_code == 2
+    expect read_file("copy.kml") is none
+  })
+}
+
+test "whatever fails, the copy is whole or absent" with scenarios {
+  with_tool(() => check_all_or_nothing(share, ignored_files: ["review.txt"]))
 }
