@@ -1,14 +1,19 @@
 // The private review, which tells staff what was left out of the copy and what to look at.
 import printf
 import ./heritage_map { Field, HeritageMap, Place }
+import ./locations { Locations }
 import ./secrets { Secret, Secrets }
 import ./sharing { Level }
 
 // A public place's name or description that gives a secret.
 data Mention { path: Text, field: Field, text: Text, secrets: List<Secret> }
 
+// A public place whose shape, name or description has a protected place's position.
+data Giveaway { path: Text, part: Text, protected_path: Text }
+
 pub type Review {
   levels: List<Level>,  // one for each place
+  giveaways: List<Giveaway>,
   mentions: List<Mention>,
   without_level: List<Text>,
   without_shape: List<Text>,
@@ -19,10 +24,34 @@ pub fn Review.of(map: HeritageMap) -> Review {
   without_shape = map.places.filter(place => place.level() != :withheld and place.shapes.is_empty())
   Review {
     levels: map.places.map(place => place.level()),
+    giveaways: find_giveaways(map.places),
     mentions: find_mentions(map.places, Secrets.of(map.protected_labels())),
     without_level: without_level.map(place => place.label.path),
     without_shape: without_shape.map(place => place.label.path),
   }
+}
+
+fn find_giveaways(places: [Place]) -> List<Giveaway> {
+  protected = Locations.of(places)
+  var giveaways = List<Giveaway>()
+  for place in places {
+    if place.level() != :public { continue }
+    parts = [
+      ("shape", place.shapes.flat_map(shape => shape.outline())),
+      ("name", locations.positions_in(place.label.name)),
+      ("description", locations.positions_in(place.label.description)),
+    ]
+    for (part, positions) in parts {
+      at = protected.place_at_any(positions) else continue
+      giveaways.push(Giveaway {
+        path: place.label.path,
+        part,
+        protected_path: places[at].label.path,
+      })
+    }
+  }
+
+  giveaways
 }
 
 fn find_mentions(places: [Place], secrets: Secrets) -> List<Mention> {
@@ -41,7 +70,7 @@ fn find_mentions(places: [Place], secrets: Secrets) -> List<Mention> {
 }
 
 pub fn Review.finding_count(self) -> Int {
-  @mentions.size + @without_level.size + @without_shape.size
+  @giveaways.size + @mentions.size + @without_level.size + @without_shape.size
 }
 
 // This has no names in it, so it's safe to show on a screen or keep in a log.
@@ -62,6 +91,13 @@ pub fn Review.report(self) -> Text {
     "",
     @summary(),
   ]
+  lines += section(
+    "Protected locations in public places",
+    "These were NOT removed from the copy. Check each one before you send it.",
+    @giveaways.map(
+      found => "- The {found.part} of {found.path} gives the location of {found.protected_path}"
+    ),
+  )
   lines += section(
     "Withheld names in public text",
     "Each text was left out of the copy. Reword it, or check that its place should be public.",

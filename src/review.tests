@@ -53,3 +53,20 @@ test "one protected place may name another" {
   grave = placemark("Grave", "restricted", description("Below Eagle Rock") + point("1,2"))
   expect review_of(grave + placemark("Eagle Rock", "withheld")).finding_count() == 0
 }
+
+test "a public place that gives a protected location is pointed out" {
+  rock = placemark("Eagle Rock", "restricted", point("-120.5112,46.2537"))
+  pasted = placemark("Picnic spot", "public", point("-120.5112,46.2537"))
+  told = placemark("Overlook", "public", description("Look to 46.2537 N 120.5112 W") + point("1,2"))
+  expect review_of(rock + pasted + told).report().ends_with("""
+    2 items to review.
+
+    Protected locations in public places
+    ====================================
+    These were NOT removed from the copy. Check each one before you send it.
+
+    - The shape of Picnic spot gives the location of Eagle Rock
+    - The description of Overlook gives the location of Eagle Rock
+
+    """)
+}

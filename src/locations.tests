@@ -1,0 +1,39 @@
+import ./kml_reader
+import ./samples { kml, placemark, point }
+
+fn place_given_by(text: Str) -> Size? {
+  museum = placemark("Museum", "public", point("-120.3,46.37"))
+  rock = placemark("Eagle Rock", "withheld", point("-120.511234,46.253789"))
+  Locations.of(kml_reader.read(kml(museum + rock)).places).place_at_any(positions_in(text))
+}
+
+test "a protected place's coordinates are found as people write them" {
+  text = each(
+    "-120.511234,46.253789,0",
+    "Park at 46.2538° N, 120.5112° W.",
+    "Lat. 46.2537\nLong. −120.5112",
+  )
+  expect place_given_by(text) == 1
+}
+
+test "other numbers aren't, and nor are a public place's coordinates" {
+  text = each(
+    "46.2540, -120.5112",
+    "46.37, -120.3",
+    "1.5 miles, $2.50",
+    "v1.2.3 ... 99999999999999.5 0.1",
+  )
+  expect place_given_by(text) is none
+}
+
+type Nudge = Int where -2 * tolerance <= it <= 2 * tolerance
+
+test "a position is found if it's near, whatever cell it's in" (
+  a: (Nudge, Nudge),
+  b: (Nudge, Nudge),
+) {
+  at = shapes.format_coordinates([Position { longitude: a.0, latitude: a.1 }])
+  locations = Locations.of(kml_reader.read(kml(placemark("a", "restricted", point(at)))).places)
+  found = locations.place_at_any([Position { longitude: b.0, latitude: b.1 }])
+  expect (found == 0) == (max((a.0 - b.0).abs(), (a.1 - b.1).abs()) <= 1000)
+}
