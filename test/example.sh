@@ -1,0 +1,32 @@
+#!/bin/sh
+# Runs the built program on the example map, and on names that only a real disk can link.
+set -eu
+cp "$(dirname "$0")/../example/office.kml" map.kml
+
+exits_with() {
+  expected=$1
+  shift
+  status=0
+  "$PROGRAM" "$@" > output 2>&1 || status=$?
+  test "$status" = "$expected" || { echo "exit code $status, not $expected"; cat output; exit 1; }
+}
+
+exits_with 3 map.kml --copy shared.kml --review review.txt
+test "$(cat output)" = "Places: 2 public, 3 restricted, 2 withheld. 2 items to review."
+test "$(grep -c '<name>Consultation area [0-9]' shared.kml)" = 3
+grep -q 'Open weekdays, 9 to 5.' shared.kml
+if grep -iE 'heron|midsummer|ridge|gathering|graves|survey|ceremonial|lookat|jpg|511234' shared.kml; then
+  exit 1
+fi
+
+grep -q 'has the name of Office map / Ceremonial sites / Heron Spring' review.txt
+test "$(ls -l review.txt | cut -c 1-10)" = "-rw-------"
+
+# A link can't make an output overwrite the map, or leave the review under the copy's name.
+cp map.kml original.kml
+ln -s map.kml link.kml
+exits_with 2 map.kml --copy link.kml --review review.txt
+cmp map.kml original.kml
+ln -s new.kml link.txt
+exits_with 2 map.kml --copy new.kml --review link.txt
+test ! -e new.kml
