@@ -18,7 +18,7 @@ pub fn Locations.of(places: [Place]) -> Locations {
   var cells = Map<(Int, Int), List<Vertex>>()
   for at, place in places {
     if place.level() == :public { continue }
-    for position in place.shapes.flat_map(shape => shape.outline()) {
+    for position in place.shapes.flat_map(shape => shape.vertices()) {
       cells.get_or_insert(cell_of(position), []).push(Vertex { position, place: at })
     }
   }

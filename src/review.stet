@@ -37,7 +37,7 @@ fn find_giveaways(places: [Place]) -> List<Giveaway> {
   for place in places {
     if place.level() != :public { continue }
     parts = [
-      ("shape", place.shapes.flat_map(shape => shape.outline())),
+      ("shape", place.shapes.flat_map(shape => shape.vertices())),
       ("name", locations.positions_in(place.label.name)),
       ("description", locations.positions_in(place.label.description)),
     ]

@@ -70,3 +70,15 @@ test "a public place that gives a protected location is pointed out" {
 
     """)
 }
+
+test "so is a public park with a hole cut out for a protected place" {
+  site = "<LinearRing><coordinates>1,1 2,1 1,2</coordinates></LinearRing>"
+  outer = "<outerBoundaryIs><LinearRing><coordinates>0,0 9,0 0,9</coordinates></LinearRing></outerBoundaryIs>"
+  park = placemark(
+    "Park",
+    "public",
+    "<Polygon>{outer}<innerBoundaryIs>{site}</innerBoundaryIs></Polygon>",
+  )
+  expect review_of(park + placemark("Graves", "withheld", site)).giveaways
+    == [Giveaway { path: "Park", part: "shape", protected_path: "Graves" }]
+}

@@ -24,6 +24,14 @@ pub fn Shape.outline(self) -> List<Position> {
   }
 }
 
+pub fn Shape.vertices(self) -> List<Position> {
+  if self is :polygon(polygon) {
+    polygon.outer + polygon.holes.flat_map(hole => hole)
+  } else {
+    @outline()
+  }
+}
+
 // Rounds down, as the grid does, so that rounding never carries a position into another square.
 pub fn parse_angle(text: Str) -> Int? {
   degrees = try Degrees.from_float(try text.to_float(), :floor)
