@@ -4,25 +4,34 @@ import html
 import unicode
 import html/appearance
 
-// Returns the words on the page, with a line for each line, paragraph or table cell.
+// Returns the words that a reader sees, with a line for each line, paragraph or table cell.
 pub fn from_html(source: Str) -> Text {
-  var text = "", is_code = false
+  // Text is skipped while any of the elements in `unseen` is open. They all have the same tag.
+  var text = "", unseen = List<Text>()
   for token in html.tokenizer(source) {
     match token {
       :start(tag) => {
-        is_code = holds_code(tag.name)
+        is_skipped = if unseen.last() is some(name) { name == tag.name } else { is_unseen(tag) }
+        if is_skipped { unseen.push(tag.name) }
         if appearance.separates_words(tag.name) { text.push('\n') }
       }
       :end(name) => {
-        is_code = false
+        if unseen.last() == name { _ = unseen.pop() }
         if appearance.separates_words(name) { text.push('\n') }
       }
-      :text(words) => if not is_code { text.add(words) }
+      :text(words) => if unseen.is_empty() { text.add(words) }
       :comment(_) => {}
     }
   }
 
   text.lines().map(line => one_line(line)).filter(line => not line.is_empty()).join("\n")
+}
+
+// Staff can't have approved words that their own viewer hides from them.
+fn is_unseen(tag: html.Tag) -> Bool {
+  if html.is_void(tag.name) { return false }
+  style = appearance.read_style(tag.get("style") else "", tag.get("hidden"))
+  holds_code(tag.name) or style.is_displayed == false or style.is_invisible
 }
 
 // The tokenizer passes on all that's in these elements as text, with any markup still in it.

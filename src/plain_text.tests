@@ -19,3 +19,13 @@ test "links, pictures, comments and code leave nothing behind" {
   )
   expect from_html("Museum{hidden}") == "Museum"
 }
+
+test "words that an element hides stay hidden" {
+  hidden = each(
+    `<div style="display: none"><div>north</div> burial</div>`,
+    `<span style="visibility:hidden"><b>burial</b></span>`,
+    "<p hidden>burial</p>",
+    "<img hidden>",
+  )
+  expect from_html("Museum<br>{hidden}Open daily") == "Museum\nOpen daily"
+}
