@@ -87,6 +87,13 @@ pub fn cover(shape: Shape) -> List<Run> {
   }
 }
 
+pub proof fn a_point_gets_its_own_square(position: Position) {
+  claim cover(:point(position)) is [run]
+    and run.row == row_of(position.latitude)
+    and run.west == column_of(position.longitude)
+    and run.east == run.west
+}
+
 // A straight stretch of a line, whichever way it was drawn.
 type Segment { south: Position, north: Position } where south.latitude <= north.latitude
 

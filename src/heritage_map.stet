@@ -28,7 +28,14 @@ pub data Place {
   shapes: List<Shape>,
 }
 
-pub fn Place.level(self) -> Level { sharing.level_of_place(@own_levels, @enclosing_levels) }
+pub fn Place.level(self) -> Level {
+  claim if @own_levels.is_empty() { result == :withheld }
+  claim every level in @own_levels { level.strictness <= result.strictness }
+  claim every level in @enclosing_levels { level.strictness <= result.strictness }
+  claim @own_levels.is_empty() or @own_levels.has(result) or @enclosing_levels.has(result)
+
+  sharing.level_of_place(@own_levels, @enclosing_levels)
+}
 
 pub fn Place.protected_label(self) -> Label? {
   if @level() != :public { @label } else { none }
