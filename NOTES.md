@@ -21,3 +21,28 @@
 5. Every part of a restricted place lies in an area where planners are told to consult us.
 6. If public text gives a protected name, our review tells us, and the name isn't in the copy.
 7. We never get a new copy without its private review, and our own map is never overwritten.
+
+## Other rules
+- A level's case doesn't matter, a blank one is no level, and of several the strictest wins. Any
+  other word refuses the whole map, since ignoring it on a folder could expose what's inside.
+- Coordinates that can't be read refuse the map, even in a withheld place. So do a KMZ, XML that's
+  nested more than 200 deep, and a restricted shape that crosses the 180th meridian.
+- A place that's inside anything but folders and documents, such as a tour's update, is withheld.
+- A GPS track counts as a line, and a 3D model as a point. An overlay, a network link or a tour
+  counts as a place with no shape.
+- The grid starts at 0°, 0°. A point on a grid line is in the square to its north or east.
+- A restricted line runs straight in longitude and latitude between its points. A restricted
+  polygon's holes are filled.
+- Squares that share a side are one area. Areas are numbered from south to north.
+- Public coordinates are rounded down to seven decimal places, about a centimeter.
+- Words that a description hides with an inline style are dropped, if its HTML is escaped or in
+  CDATA, as mapping programs write it.
+- The name and description of a restricted or withheld folder, or of any folder in one, are searched
+  for too. Those of a folder with no level aren't.
+- The search matches whole words. A protected place with a common name, such as "Spring", takes out
+  every public text with that word, until it's renamed. If protected places share a name, the review
+  gives the first.
+- A public place is at a protected location if one of its points or corners is within 0.0001° (about
+  10 m) of one of that place's.
+- Only the user who ran the command can read the review. Both output files are replaced if they
+  exist.
