@@ -29,7 +29,7 @@
   nested more than 200 deep, and a restricted shape that crosses the 180th meridian.
 - A place that's inside anything but folders and documents, such as a tour's update, is withheld.
 - A GPS track counts as a line, and a 3D model as a point. An overlay, a network link or a tour
-  counts as a place with no shape.
+  counts as a place with no shape, except that a photo overlay's point is its shape.
 - The grid starts at 0°, 0°. A point on a grid line is in the square to its north or east.
 - A restricted line runs straight in longitude and latitude between its points. A restricted
   polygon's holes are filled.

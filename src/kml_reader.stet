@@ -37,7 +37,7 @@ pub fn read(source: [u8]) -> HeritageMap {
 
 type Role = folder | place | other
 
-// Overlays, links and tours count as places with no shape, so that their names are protected too.
+// Overlays, links and tours count as places, so that their names are protected too.
 table role(tag: Str) -> Role {
   "Document" or "Folder"               => :folder
   "Placemark" or "GroundOverlay" or "PhotoOverlay" or "ScreenOverlay" => :place

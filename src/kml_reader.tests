@@ -54,6 +54,12 @@ test "an overlay is a place with no shape" {
   expect map.places.map(place => (place.label.name, place.shapes.size)) == [("Survey sketch", 0)]
 }
 
+test "a photo overlay's point is its shape" {
+  camera = "<Camera><longitude>3</longitude><latitude>4</latitude></Camera>"
+  photo = read(kml("<PhotoOverlay>{camera}{point("1,2")}</PhotoOverlay>")).places[0]
+  expect photo.shapes == read(kml(placemark("a", "", point("1,2")))).places[0].shapes
+}
+
 test "a refusal says what's wrong and where" {
   expect read(kml(folder("Sites", "witheld", ""))) fails :unknown_level("Sites", "witheld")
   expect read(
@@ -73,4 +79,68 @@ test "a restricted line across the 180th meridian is refused until it's split" {
   east = "<LineString><coordinates>-180,52 -179.9,52</coordinates></LineString>"
   expect levels(placemark("Route", "restricted", "<MultiGeometry>{west}{east}</MultiGeometry>"))
     == [:restricted]
+}
+
+test "so is any kind of shape, whichever level makes it restricted" {
+  across = "<coordinates>179.9,52 -179.9,52 -179.9,53</coordinates>"
+  shape = each(
+    "<LineString>{across}</LineString>",
+    "<Polygon><outerBoundaryIs><LinearRing>{across}</LinearRing></outerBoundaryIs></Polygon>",
+    "<MultiGeometry>{point("1,2")}<LineString>{across}</LineString></MultiGeometry>",
+    "<Track><coord>179 52</coord><coord>179.9 52</coord><coord>-179.9 52</coord></Track>",
+  )
+  (outer, own) = each(("restricted", "public"), ("public", "restricted"))
+  body = folder("Sites", outer, folder("Coast", "", placemark("Route", own, shape)))
+  expect read(kml(body)) fails :crosses_meridian("Sites / Coast / Route")
+  expect levels(folder("Sites", "withheld", placemark("Route", own, shape))) == [:withheld]
+}
+
+// Each step adds a place, or opens or closes an element around the places that follow.
+type Step =
+  | place(List<Level>)
+  | open_folder(List<Level>)
+  | open_document(List<Level>)
+  | open_other
+  | close
+
+// XML that's nested more than 200 deep is refused.
+type Steps = List<Step> where it.size <= 190
+
+fn level_fields(set: [Level]) -> Text { set.map(level => sharing_field(level.name)).join("") }
+
+test "in any tree of folders, each place gets the strictest level around it" (steps: Steps) {
+  // An open element has its closing tag, and the levels that it sets.
+  var body = "", open = List<(Text, List<Level>)>(), expected = List<Level>()
+  for step in steps {
+    match step {
+      :place(own) => {
+        body.add(placemark("a", "", level_fields(own)))
+        around = own + open.flat_map(element => element.1)
+        expected.push(
+          if own.is_empty() or around.has(:withheld) {
+            :withheld
+          } else if around.has(:restricted) {
+            :restricted
+          } else {
+            :public
+          }
+        )
+      }
+      :open_folder(set) => {
+        body.add("<Folder>")
+        open.push(("{level_fields(set)}</Folder>", set))
+      }
+      :open_document(set) => {
+        body.add("<Document>{level_fields(set)}")
+        open.push(("</Document>", set))
+      }
+      :open_other => {
+        body.add("<Update>")
+        open.push(("</Update>", [:withheld]))
+      }
+      :close => if open.pop() is some(element) { body.add(element.0) }
+    }
+  }
+
+  expect levels(body + open.reversed().map(element => element.0).join("")) == expected
 }

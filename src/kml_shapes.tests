@@ -44,6 +44,10 @@ test "a GPS track is a line, and a model is a point" {
   expect found == [:line(positions("1,2 3,4")), point("5,6")]
 }
 
+test "a line of one position is a point" {
+  expect read("<LineString><coordinates>1,2</coordinates></LineString>") == [point("1,2")]
+}
+
 test "camera views, empty shapes and other vocabularies aren't shapes" {
   body = each(
     "<LookAt><longitude>1</longitude><latitude>2</latitude></LookAt>",

@@ -1,5 +1,5 @@
 import ./kml_reader
-import ./samples { description, folder, kml, placemark }
+import ./samples { description, folder, kml, placemark, sharing_field }
 
 fn found(body: Str, text: Str) -> List<Secret> {
   Secrets.of(kml_reader.read(kml(body)).protected_labels()).found_in(text)
@@ -20,4 +20,24 @@ test "a folder's name is secret if it's protected, or inside one that is" {
   expect found(folder("Sites", "restricted", inner), "by the north graves")
     == [Secret { path: "Sites / North Graves", field: :name }]
   expect found(folder("Sites", each("public", ""), inner), "sites by the north graves").is_empty()
+}
+
+test "every kind of feature that KML has keeps its name and description secret" {
+  tag = each(
+    "Placemark",
+    "GroundOverlay",
+    "PhotoOverlay",
+    "ScreenOverlay",
+    "NetworkLink",
+    "gx:Tour",
+    "Tour",
+    "Folder",
+    "Document",
+  )
+  body = "<name>Eagle Rock</name>{description("A fasting place")}{sharing_field("withheld")}"
+  feature = "<{tag} xmlns:gx=\"http://www.google.com/kml/ext/2.2\">{body}</{tag}>"
+  expect found(feature, "Eagle Rock is a fasting place") == [
+    Secret { path: "Eagle Rock", field: :name },
+    Secret { path: "Eagle Rock", field: :description },
+  ]
 }
