@@ -37,6 +37,8 @@
 - Public coordinates are rounded down to seven decimal places, about a centimeter.
 - Words that a description hides with an inline style are dropped, if its HTML is escaped or in
   CDATA, as mapping programs write it.
+- A name is all the text in its element, even inside markup. Tags that are escaped or in CDATA are
+  part of the name, since KML's names aren't HTML.
 - The name and description of a restricted or withheld folder, or of any folder in one, are searched
   for too. Those of a folder with no level aren't.
 - The search matches whole words. A protected place with a common name, such as "Spring", takes out

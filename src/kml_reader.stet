@@ -1,7 +1,7 @@
 // Reads the office's KML map into places and folders.
 import ./element_tree { Element, ElementTree }
 import ./heritage_map { Folder, HeritageMap, Label, Place }
-import ./kml_shapes { child_text, kml_tag }
+import ./kml_shapes { kml_tag }
 import ./plain_text
 import ./sharing { Level }
 
@@ -81,13 +81,19 @@ fn read_place(element: Element, parent_path: Str, enclosing: [Level]) -> Place {
 }
 
 fn read_label(element: Element, parent_path: Str) -> Label {
-  name = plain_text.one_line(child_text(element, "name"))
+  name_element = element.children.first_where(child => kml_tag(child) == "name")
+  name = plain_text.one_line(name_element.map(found => inner_text(found)) else "")
   shown = if name.is_empty() { "(no name)" } else { name }
   path = if parent_path.is_empty() { shown } else { "{parent_path} / {shown}" }
   description = element.children
     .first_where(child => kml_tag(child) == "description")
     .map(found => plain_text.from_html(inner_html(found)))
   Label { path, name, description: description else "" }
+}
+
+// All the text, at any depth, since the search would miss a name that was only partly read.
+fn inner_text(element: Element) -> Text {
+  element.text + element.children.map(child => inner_text(child) + child.tail).join("")
 }
 
 // Some programs write a description's HTML as elements, without escaping it.

@@ -16,7 +16,7 @@ pub fn kml_tag(element: Element) -> Text {
 }
 
 // Returns the text of the first child with this tag, or "" if there's none.
-pub fn child_text(parent: Element, tag: Str) -> Str {
+fn child_text(parent: Element, tag: Str) -> Str {
   child = parent.children.first_where(child => kml_tag(child) == tag) else return ""
   child.text
 }

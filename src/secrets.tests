@@ -41,3 +41,9 @@ test "every kind of feature that KML has keeps its name and description secret" 
     Secret { path: "Eagle Rock", field: :description },
   ]
 }
+
+test "a name is secret in full, even if it has markup in it" {
+  name = each("<b>Eagle Rock</b>", "Eagle <i>Ro<b>c</b>k</i>", "<b>Eagle</b> Rock")
+  expect found(placemark(name, "withheld"), "Past Eagle Rock")
+    == [Secret { path: "Eagle Rock", field: :name }]
+}
