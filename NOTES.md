@@ -32,7 +32,7 @@
   counts as a place with no shape, except that a photo overlay's point is its shape.
 - The grid starts at 0°, 0°. A point on a grid line is in the square to its north or east.
 - A restricted line runs straight in longitude and latitude between its points. A restricted
-  polygon's holes are filled.
+  polygon's holes are filled, and so is an inner ring that lies outside it.
 - Squares that share a side are one area. Areas are numbered from south to north.
 - Public coordinates are rounded down to seven decimal places, about a centimeter.
 - Words that a description hides with an inline style are dropped, if its HTML is escaped or in

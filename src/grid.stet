@@ -78,12 +78,13 @@ fn add_run(edit runs: List<Run>, run: Run) {
 }
 
 // Returns the squares that any part of the shape is in. A polygon's holes are filled, since they
-// would tell more about it.
+// would tell more about it. So is one that strays outside it, which a viewer draws as an island.
 pub fn cover(shape: Shape) -> List<Run> {
   match shape {
     :point(position) => [square_of(position)]
     :line(positions) => merge(cover_line(positions))
-    :polygon(polygon) => merge(cover_line(polygon.outer) + cover_inside(polygon.outer))
+    :polygon(polygon) =>
+      merge(polygon.rings().flat_map(ring => cover_line(ring) + cover_inside(ring)))
   }
 }
 

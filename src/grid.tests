@@ -29,6 +29,12 @@ test "a polygon covers its inside, even where it's wound around twice" {
   expect spans(polygon(each(once, "{once} {once}"))) == [(0, 0, 2), (1, 0, 2), (2, 0, 2)]
 }
 
+test "a hole in a polygon makes no difference" {
+  outer = positions("0,0 0.3,0 0,0.3 0,0")
+  holes: List<List<Position>> = [positions("0.01,0.01 0.2,0.01 0.01,0.2 0.01,0.01")]
+  expect cover(:polygon(Polygon { outer, holes })) == cover(:polygon(Polygon { outer }))
+}
+
 test "the largest shapes are covered" {
   expect cover(polygon("-180,-90 180,-90 180,90 -180,90")).sum(run => run.east - run.west + 1)
     == 18000 * 9000

@@ -83,9 +83,11 @@ test "a restricted line across the 180th meridian is refused until it's split" {
 
 test "so is any kind of shape, whichever level makes it restricted" {
   across = "<coordinates>179.9,52 -179.9,52 -179.9,53</coordinates>"
+  outer_ring = "<outerBoundaryIs><LinearRing><coordinates>0,0 1,0 0,1</coordinates></LinearRing></outerBoundaryIs>"
   shape = each(
     "<LineString>{across}</LineString>",
     "<Polygon><outerBoundaryIs><LinearRing>{across}</LinearRing></outerBoundaryIs></Polygon>",
+    "<Polygon>{outer_ring}<innerBoundaryIs><LinearRing>{across}</LinearRing></innerBoundaryIs></Polygon>",
     "<MultiGeometry>{point("1,2")}<LineString>{across}</LineString></MultiGeometry>",
     "<Track><coord>179 52</coord><coord>179.9 52</coord><coord>-179.9 52</coord></Track>",
   )

@@ -85,3 +85,12 @@ test "a restricted point can be moved in its square, and renamed, unseen" (
     placemark("Spring", "restricted", description("Cold") + point_in_square(column, row, offset))
   expect copy_of(museum + at_corner) == copy_of(moved + museum)
 }
+
+// A careless export writes a polygon's second part as a hole, and viewers draw it as an island.
+test "a restricted polygon's inner ring gets an area, even outside the outer one" {
+  first = "<LinearRing><coordinates>1,1 1.1,1 1,1.1</coordinates></LinearRing>"
+  second = "<LinearRing><coordinates>2,2 2.1,2 2,2.1</coordinates></LinearRing>"
+  rings = "<outerBoundaryIs>{first}</outerBoundaryIs><innerBoundaryIs>{second}</innerBoundaryIs>"
+  expect copy_of(placemark("a", "restricted", "<Polygon>{rings}</Polygon>"))
+    == copy_of(placemark("a", "restricted", first + second))
+}

@@ -15,22 +15,18 @@ pub data Position { longitude: Longitude, latitude: Latitude }
 pub data Polygon { outer: List<Position>, holes: List<List<Position>> = [] }
 pub type Shape = point(Position) | line(List<Position>) | polygon(Polygon)
 
-// Returns the positions along a shape, leaving out a polygon's holes.
-pub fn Shape.outline(self) -> List<Position> {
+pub fn Polygon.rings(self) -> List<List<Position>> { [@outer] + @holes }
+
+// Returns each line that's drawn for a shape. A point is a line of one position.
+pub fn Shape.lines(self) -> List<List<Position>> {
   match self {
-    :point(position) => [position]
-    :line(positions) => positions
-    :polygon(polygon) => polygon.outer
+    :point(position) => [[position]]
+    :line(positions) => [positions]
+    :polygon(polygon) => polygon.rings()
   }
 }
 
-pub fn Shape.vertices(self) -> List<Position> {
-  if self is :polygon(polygon) {
-    polygon.outer + polygon.holes.flat_map(hole => hole)
-  } else {
-    @outline()
-  }
-}
+pub fn Shape.vertices(self) -> List<Position> { @lines().flat_map(line => line) }
 
 // Rounds down, as the grid does, so that rounding never carries a position into another square.
 pub fn parse_angle(text: Str) -> Int? {
@@ -70,10 +66,9 @@ pub fn closed_ring(take positions: List<Position>) -> List<Position> {
 
 // A viewer draws a stretch of more than half the globe the short way, across the 180th meridian.
 pub fn Shape.crosses_180th_meridian(self) -> Bool {
-  positions = @outline()
-  for i in 1..positions.size {
-    if (positions[i].longitude - positions[i - 1].longitude).abs() > 180 * units_per_degree {
-      return true
+  for line in @lines() {
+    for i in 1..line.size {
+      if (line[i].longitude - line[i - 1].longitude).abs() > 180 * units_per_degree { return true }
     }
   }
 
