@@ -2,48 +2,175 @@
 //
 // A phrase is found where some whole words of the text, run together, have just its letters and
 // digits. So "45-KI-123" is found in "45KI123", but "Ash" isn't found in "Washington".
+part proofs/phrases
+
 import unicode
 
 type Entry { letters: List<u8>, index: Size }
 
-// The entries are sorted by their letters, with no two alike.
-pub type Finder { entries: List<Entry> }
+// The entries are sorted by their letters, with no two alike. `phrases` is only for the claims.
+pub type Finder { entries: List<Entry>, pub readonly phrases: ProofOnly<List<Text>> }
+  claim every phrase in @phrases { phrase.size <= Size.max_items() }
+  claim is_ascending(@entries)
+  claim every entry in @entries {
+    entry.index < @phrases.size
+      and entry.letters == letters_of(@phrases[entry.index])
+      and entry.letters.size > 0
+  }
+  claim every phrase in @phrases {
+    letters_of(phrase).size == 0 or any entry in @entries { entry.letters == letters_of(phrase) }
+  }
+
+// What the search has to find, said without its index.
+pub spec fn gives(text: Str, phrase: Str) -> Bool {
+  letters_of(phrase).size > 0 and has_stretch(words(text), letters_of(phrase))
+}
+
+pub spec fn are_spelled_alike(a: Str, b: Str) -> Bool { letters_of(a) == letters_of(b) }
+
+spec fn has_stretch(all_words: [Text], letters: [u8]) -> Bool {
+  any start in 0..all_words.size { begins_with(all_words[start..], letters) }
+}
+
+spec fn begins_with(all_words: [Text], letters: [u8]) -> Bool {
+  any count in 1..all_words.size + 1 { all_words[..count].join("") == letters }
+}
 
 // Of phrases that are spelled alike, only the first is ever reported.
 pub fn Finder.new(phrases: [Text]) -> Finder {
+  claim result.phrases == phrases
+
   var entries = List<Entry>()
   for index, phrase in phrases {
-    letters = words(phrase).join("").into_bytes()
+    invariant every entry in entries {
+      entry.index < index
+        and entry.letters == letters_of(phrases[entry.index])
+        and entry.letters.size > 0
+    }
+
+    invariant every done in phrases[..index] {
+      letters_of(done).size == 0 or any entry in entries { entry.letters == letters_of(done) }
+    }
+
+    letters = letters_of(phrase)
     if not letters.is_empty() { entries.push(Entry { letters, index }) }
   }
 
+  Finder { entries: sorted_without_repeats(entries), phrases: proof_only(phrases) }
+}
+
+fn sorted_without_repeats(take entries: List<Entry>) -> List<Entry> {
+  claim is_ascending(result)
+  claim every kept in result { (old entries).has(kept) }
+  claim every entry in old entries {
+    any kept in result { kept.letters == entry.letters }
+  }
+
   entries.sort_by(entry => entry.letters[..])
+  proof one_of_each_is_kept(entries)
   entries.dedup_by(entry => entry.letters[..])
-  Finder { entries }
+  entries
 }
 
 // Returns the index of each phrase that's in the text, once, in the order that they're met.
 pub fn Finder.find(self, text: Str) -> List<Size> {
-  all_words = words(text)
+  // It finds only phrases that the text gives, and misses none.
+  claim every index in result { index < @phrases.size and gives(text, @phrases[index]) }
+  claim every phrase in @phrases {
+    if gives(text, phrase) {
+      any index in result { are_spelled_alike(@phrases[index], phrase) }
+    }
+  }
+
+  find_in_words(@entries, words(text))
+}
+
+fn find_in_words(entries: [Entry], all_words: [Text]) -> List<Size> {
+  proved require is_ascending(entries)
+  claim every index in result {
+    any entry in entries {
+      entry.index == index and has_stretch(all_words, entry.letters)
+    }
+  }
+
+  claim every entry in entries {
+    if has_stretch(all_words, entry.letters) { result.has(entry.index) }
+  }
+
   var found = Set<Size>()
   for start in 0..all_words.size {
-    // The candidates are the entries that begin with the `matched` bytes that have been read.
-    var candidates = @entries[..], matched = 0
-    for word in all_words[start..] {
-      candidates = continuing_with(candidates, matched, word)
-      shortest = candidates.first() else break
-      matched += word.size
-      if shortest.letters.size == matched { found.add(shortest.index) }
+    invariant every index in found {
+      any entry in entries {
+        entry.index == index and has_stretch(all_words, entry.letters)
+      }
     }
+
+    invariant every entry in entries {
+      every done in 0..start {
+        if begins_with(all_words[done..], entry.letters) { found.has(entry.index) }
+      }
+    }
+
+    add_phrases_at_start(edit found, entries, all_words[start..])
   }
 
   found.keys()
 }
 
+fn add_phrases_at_start(edit found: Set<Size>, entries: [Entry], all_words: [Text]) {
+  proved require is_ascending(entries)
+  claim every index in old found { found.has(index) }
+  claim every index in found {
+    (old found).has(index) or any entry in entries {
+      entry.index == index and begins_with(all_words, entry.letters)
+    }
+  }
+
+  claim every entry in entries {
+    if begins_with(all_words, entry.letters) { found.has(entry.index) }
+  }
+
+  // The candidates are the entries that begin with the `matched` bytes that have been read.
+  var candidates = entries, matched = 0
+  for count, word in all_words {
+    invariant matched == all_words[..count].join("").size
+    invariant are_those_with(candidates, entries, all_words[..count].join(""))
+    invariant every index in old found { found.has(index) }
+    invariant every index in found {
+      (old found).has(index) or any entry in entries {
+        entry.index == index and begins_with(all_words, entry.letters)
+      }
+    }
+
+    invariant every entry in entries {
+      every done in 1..count + 1 {
+        if all_words[..done].join("") == entry.letters { found.has(entry.index) }
+      }
+    }
+
+    spec read = all_words[..count].join("")
+    proof joined_grows(all_words, count)
+    spec before = candidates
+    candidates = continuing_with(candidates, matched, word)
+    proof narrowing(entries, before, candidates, read, word)
+    shortest = candidates.first() else break
+    matched += word.size
+    proof only_the_first_is_whole(candidates, read + word.bytes)
+    if shortest.letters.size == matched { found.add(shortest.index) }
+  }
+}
+
 fn continuing_with(candidates: [Entry], at: Size, word: [u8]) -> [Entry] {
-  rest = candidates[candidates.partition_point(entry => entry.letters[at..] < word)..]
+  proved require is_ascending_from(candidates, at)
+  claim are_those_continuing(result, candidates, at, word)
+
+  start = candidates.partition_point(entry => entry.letters[at..] < word)
+  rest = candidates[start..]
+  proof continuations_are_adjacent(candidates, at, word)
   rest[..rest.partition_point(entry => entry.letters[at..].starts_with(word))]
 }
+
+fn letters_of(phrase: Str) -> List<u8> { words(phrase).join("").into_bytes() }
 
 type Kind = upper | lower | digit | caseless | accent | separator
 
