@@ -1,7 +1,7 @@
 // Decides all that leaves the office. The shared file is written from a Disclosure alone.
 import ./grid { Run, has_square }
 import ./heritage_map { HeritageMap, Place }
-import ./secrets { Secrets }
+import ./secrets { Secrets, gives_secret }
 import ./shapes { Position, Shape }
 
 // The approved fields.
@@ -20,17 +20,21 @@ pub fn disclose(map: HeritageMap) -> Disclosure {
     }
   }
 
-  // No text is copied in which the search finds a protected name or description.
+  // No text is copied that gives a protected name or description.
   claim every shown in result.places {
-    (shown.name == "" or Secrets.of(map.protected_labels()).found_in(shown.name).is_empty())
-      and (shown.description == ""
-        or Secrets.of(map.protected_labels()).found_in(shown.description).is_empty())
+    (shown.name == "" or not gives_secret(shown.name, map))
+      and (shown.description == "" or not gives_secret(shown.description, map))
   }
 
-  // No public shape is lost.
+  // No public shape is lost, and nor is any of its text that gives no secret.
   claim every place in map.places {
     if place.level() == :public and not place.shapes.is_empty() {
-      any shown in result.places { shown.shapes == place.shapes }
+      any shown in result.places {
+        shown.shapes == place.shapes
+          and (shown.name == place.label.name or gives_secret(place.label.name, map))
+          and (shown.description == place.label.description
+            or gives_secret(place.label.description, map))
+      }
     }
   }
 
@@ -42,17 +46,52 @@ pub fn disclose(map: HeritageMap) -> Disclosure {
     }
   }
 
-  Disclosure {
-    places: public_places(map.places, Secrets.of(map.protected_labels())),
-    squares: restricted_squares(map.places),
+  places = public_places(map)
+  prove every place in map.places {
+    if approved_part(place, map) is some(part) {
+      any shown in places { identical(shown, part) }
+    }
+  }
+
+  Disclosure { places, squares: restricted_squares(map.places) }
+}
+
+fn public_places(map: HeritageMap) -> List<PublicPlace> {
+  claim identical(result, map.places.filter_map(place => approved_part(place, map)))
+
+  secrets = Secrets.of_map(map)
+  shown = map.places.filter_map(place => public_part(place, secrets))
+  prove every place in map.places {
+    identical(public_part(place, secrets), approved_part(place, map))
+  }
+
+  proof filter_map_same(
+    map.places,
+    map.places,
+    place => public_part(place, secrets),
+    place => approved_part(place, map),
+  )
+  shown
+}
+
+spec fn approved_part(place: Place, map: HeritageMap) -> PublicPlace? {
+  if place.level() != :public or place.shapes.is_empty() { return none }
+  PublicPlace {
+    name: if gives_secret(place.label.name, map) { "" } else { place.label.name },
+    description: if gives_secret(place.label.description, map) {
+      ""
+    } else {
+      place.label.description
+    },
+    shapes: place.shapes,
   }
 }
 
-fn public_places(places: [Place], secrets: Secrets) -> List<PublicPlace> {
-  places.filter_map(place => public_part(place, secrets))
-}
-
 fn public_part(place: Place, secrets: Secrets) -> PublicPlace? {
+  claim every map: HeritageMap {
+    if secrets.are_those_of(map) { identical(result, approved_part(place, map)) }
+  }
+
   if place.level() != :public or place.shapes.is_empty() { return none }
   PublicPlace {
     name: unless_secret(place.label.name, secrets),
@@ -128,22 +167,21 @@ pub proof fn moves_are_not_disclosed(before: HeritageMap, after: HeritageMap) {
 
     prove identical(squares_by_place(before.places), squares_by_place(after.places))
     prove identical(restricted_squares(before.places), restricted_squares(after.places))
-    filter_map_same(before.places, after.places, place => place.protected_label())
-    prove identical(
-      heritage_map.labels_of_places(before.places),
-      heritage_map.labels_of_places(after.places),
+    prove every text: Text { gives_secret(text, before) == gives_secret(text, after) }
+    filter_map_same(
+      before.places,
+      after.places,
+      place => approved_part(place, before),
+      place => approved_part(place, after),
     )
-    prove identical(before.protected_labels(), after.protected_labels())
-    spec secrets = Secrets.of(before.protected_labels())
-    filter_map_same(before.places, after.places, place => public_part(place, secrets))
-    prove identical(public_places(before.places, secrets), public_places(after.places, secrets))
+    prove identical(public_places(before), public_places(after))
   }
 }
 
-proof fn filter_map_same<T: Exact, U: Exact>(a: [T], b: [T], f: fn(T) -> U?) {
-  require a.size == b.size, every i in 0..a.size { identical(f(a[i]), f(b[i])) }
+proof fn filter_map_same<T: Exact, U: Exact>(a: [T], b: [T], f: fn(T) -> U?, g: fn(T) -> U?) {
+  require a.size == b.size, every i in 0..a.size { identical(f(a[i]), g(b[i])) }
 
-  claim identical(a.filter_map(f), b.filter_map(f))
+  claim identical(a.filter_map(f), b.filter_map(g))
 
-  if a.size > 0 { filter_map_same(a[..a.size - 1], b[..b.size - 1], f) }
+  if a.size > 0 { filter_map_same(a[..a.size - 1], b[..b.size - 1], f, g) }
 }

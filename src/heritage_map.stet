@@ -45,7 +45,11 @@ pub fn Place.protected_label(self) -> Label? {
 pub data Folder { label: Label, levels: List<Level> }
 
 // A folder with no level isn't protected, since its name, such as "Trails", is only for filing.
+pub spec fn Folder.is_protected(self) -> Bool { @levels.has(:restricted) or @levels.has(:withheld) }
+
 pub fn Folder.protected_label(self) -> Label? {
+  claim (result is not none) == @is_protected()
+
   if sharing.strictest(@levels) != :public { @label } else { none }
 }
 
@@ -53,6 +57,15 @@ pub fn HeritageMap.protected_labels(self) -> List<Label> {
   claim every place in @places { place.level() == :public or result.has(place.label) }
   claim every folder in @folders {
     folder.levels.all(level => level == :public) or result.has(folder.label)
+  }
+
+  claim every folder in @folders {
+    if folder.is_protected() { result.has(folder.label) }
+  }
+
+  claim every label in result {
+    (any place in @places { place.level() != :public and place.label == label })
+      or any folder in @folders { folder.is_protected() and folder.label == label }
   }
 
   claim identical(result, labels_of_places(@places) + labels_of_folders(@folders))

@@ -14,19 +14,28 @@ pub type Finder { entries: List<Entry>, pub readonly phrases: ProofOnly<List<Tex
   claim is_ascending(@entries)
   claim every entry in @entries {
     entry.index < @phrases.size
-      and entry.letters == letters_of(@phrases[entry.index])
+      and known_letters(@phrases[entry.index]) == entry.letters
       and entry.letters.size > 0
   }
   claim every phrase in @phrases {
-    letters_of(phrase).size == 0 or any entry in @entries { entry.letters == letters_of(phrase) }
+    known_letters(phrase) is some(letters)
+      and (letters.size == 0 or any entry in @entries { entry.letters == letters })
   }
 
 // What the search has to find, said without its index.
 pub spec fn gives(text: Str, phrase: Str) -> Bool {
-  letters_of(phrase).size > 0 and has_stretch(words(text), letters_of(phrase))
+  opaque
+  known_words(text) is some(all_words)
+    and known_letters(phrase) is some(letters)
+    and letters.size > 0
+    and has_stretch(all_words, letters)
 }
 
-pub spec fn are_spelled_alike(a: Str, b: Str) -> Bool { letters_of(a) == letters_of(b) }
+pub spec fn are_spelled_alike(a: Str, b: Str) -> Bool { known_letters(a) == known_letters(b) }
+
+// To a proof, these are none if the call runs out of memory, so the claims always have a value.
+fn known_words(text: Str) -> List<Text>? { words(text) }
+fn known_letters(phrase: Str) -> List<u8>? { letters_of(phrase) }
 
 spec fn has_stretch(all_words: [Text], letters: [u8]) -> Bool {
   any start in 0..all_words.size { begins_with(all_words[start..], letters) }
@@ -44,12 +53,13 @@ pub fn Finder.new(phrases: [Text]) -> Finder {
   for index, phrase in phrases {
     invariant every entry in entries {
       entry.index < index
-        and entry.letters == letters_of(phrases[entry.index])
+        and known_letters(phrases[entry.index]) == entry.letters
         and entry.letters.size > 0
     }
 
     invariant every done in phrases[..index] {
-      letters_of(done).size == 0 or any entry in entries { entry.letters == letters_of(done) }
+      known_letters(done) is some(known)
+        and (known.size == 0 or any entry in entries { entry.letters == known })
     }
 
     letters = letters_of(phrase)

@@ -25,7 +25,7 @@ pub fn Review.of(map: HeritageMap) -> Review {
   Review {
     levels: map.places.map(place => place.level()),
     giveaways: find_giveaways(map.places),
-    mentions: find_mentions(map.places, Secrets.of(map.protected_labels())),
+    mentions: find_mentions(map.places, Secrets.of_map(map)),
     without_level: without_level.map(place => place.label.path),
     without_shape: without_shape.map(place => place.label.path),
   }

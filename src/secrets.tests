@@ -2,7 +2,7 @@ import ./kml_reader
 import ./samples { description, folder, kml, placemark, sharing_field }
 
 fn found(body: Str, text: Str) -> List<Secret> {
-  Secrets.of(kml_reader.read(kml(body)).protected_labels()).found_in(text)
+  Secrets.of_map(kml_reader.read(kml(body))).found_in(text)
 }
 
 test "a place's name and description are secret unless the place is public" {
