@@ -2,12 +2,18 @@
 import ./grid { Run, has_square }
 import ./heritage_map { HeritageMap, Place }
 import ./secrets { Secrets, gives_secret }
-import ./shapes { Position, Shape }
+import ./shapes { Shape }
 
 // The approved fields.
 pub data PublicPlace { name: Text, description: Text, shapes: List<Shape> }
 
 pub type Disclosure { pub readonly places: List<PublicPlace>, pub readonly squares: List<Run> }
+
+pub spec fn is_restricted(places: [Place], row: Int, column: Int) -> Bool {
+  any place in places {
+    place.level() == :restricted and any shape in place.shapes { grid.covers(shape, row, column) }
+  }
+}
 
 pub fn disclose(map: HeritageMap) -> Disclosure {
   // Whatever is copied comes from a public place, and is that place's own text or none.
@@ -40,11 +46,11 @@ pub fn disclose(map: HeritageMap) -> Disclosure {
 
   // The squares are those of the restricted places, and no others.
   claim every row: Int, column: Int {
-    has_square(result.squares, row, column) == any place in map.places {
-      place.level() == :restricted
-        and any shape in place.shapes { has_square(grid.cover(shape), row, column) }
-    }
+    has_square(result.squares, row, column) == is_restricted(map.places, row, column)
   }
+
+  // Their order and grouping show nothing more.
+  claim grid.is_merged(result.squares)
 
   places = public_places(map)
   prove every place in map.places {
@@ -111,71 +117,65 @@ fn restricted_squares(places: [Place]) -> List<Run> {
       == any place in places { has_square(squares_for(place), row, column) }
   }
 
-  grid.merge(squares_by_place(places).flat_map(squares => squares))
-}
+  claim grid.is_merged(result)
 
-fn squares_by_place(places: [Place]) -> List<List<Run>> { places.map(place => squares_for(place)) }
+  grid.merge(places.flat_map(place => squares_for(place)))
+}
 
 fn squares_for(place: Place) -> List<Run> {
   claim every row: Int, column: Int {
     has_square(result, row, column)
       == (place.level() == :restricted
-        and any shape in place.shapes { has_square(grid.cover(shape), row, column) })
+        and any shape in place.shapes { grid.covers(shape, row, column) })
   }
 
   if place.level() != :restricted { return [] }
   place.shapes.flat_map(shape => grid.cover(shape))
 }
 
-// This restates the grid's definition, and doesn't use the code that finds a square.
-pub spec fn are_in_one_square(a: Position, b: Position) -> Bool {
-  min(a.longitude.floor_div(200_000), 8999) == min(b.longitude.floor_div(200_000), 8999)
-    and min(a.latitude.floor_div(200_000), 4499) == min(b.latitude.floor_div(200_000), 4499)
-}
-
-pub spec fn is_move_within_square(before: [Shape], after: [Shape]) -> Bool {
-  before is [:point(from)] and after is [:point(to)] and are_in_one_square(from, to)
-}
-
-// Nothing has changed, except that a restricted point may have moved within its square, and a
-// withheld place may have any shape, anywhere.
-pub spec fn is_unseen_move(before: Place, after: Place) -> Bool {
-  before.label == after.label
-    and before.own_levels == after.own_levels
-    and before.enclosing_levels == after.enclosing_levels
-    and match before.level() {
-      :public => before.shapes == after.shapes
-      :restricted =>
-        before.shapes == after.shapes or is_move_within_square(before.shapes, after.shapes)
-      :withheld => true
+// All that a disclosure may depend on: the public places, which of their texts give a secret, and
+// which squares have a restricted place in them.
+pub spec fn look_alike(a: HeritageMap, b: HeritageMap) -> Bool {
+  identical(only_public(a.places), only_public(b.places))
+    and (every place in a.places {
+      if place.level() == :public {
+        gives_secret(place.label.name, a) == gives_secret(place.label.name, b)
+          and gives_secret(place.label.description, a) == gives_secret(place.label.description, b)
+      }
+    })
+    and every row: Int, column: Int {
+      is_restricted(a.places, row, column) == is_restricted(b.places, row, column)
     }
 }
 
-pub proof fn moves_are_not_disclosed(before: HeritageMap, after: HeritageMap) {
-  require before.folders == after.folders, before.places.size == after.places.size
-  require every i in 0..before.places.size { is_unseen_move(before.places[i], after.places[i]) }
+pub spec fn only_public(places: [Place]) -> List<Place> {
+  places.filter(place => place.level() == :public)
+}
 
-  claim if disclose(before) returns first and disclose(after) returns second {
-    identical(first, second)
-  }
+pub proof fn nothing_else_is_disclosed(a: HeritageMap, b: HeritageMap) {
+  require look_alike(a, b)
+  claim if disclose(a) returns first and disclose(b) returns second { identical(first, second) }
 
-  if disclose(before) returns _ and disclose(after) returns _ {
-    prove every i in 0..before.places.size { before.places[i].level() == after.places[i].level() }
-    prove every i in 0..before.places.size {
-      identical(squares_for(before.places[i]), squares_for(after.places[i]))
-    }
-
-    prove identical(squares_by_place(before.places), squares_by_place(after.places))
-    prove identical(restricted_squares(before.places), restricted_squares(after.places))
-    prove every text: Text { gives_secret(text, before) == gives_secret(text, after) }
+  if disclose(a) returns first and disclose(b) returns second {
+    grid.same_squares_merge_alike(first.squares, second.squares)
+    only_public_places_count(a.places, a)
+    only_public_places_count(b.places, b)
     filter_map_same(
-      before.places,
-      after.places,
-      place => approved_part(place, before),
-      place => approved_part(place, after),
+      only_public(a.places),
+      only_public(b.places),
+      place => approved_part(place, a),
+      place => approved_part(place, b),
     )
-    prove identical(public_places(before), public_places(after))
   }
+}
+
+proof fn only_public_places_count(places: [Place], map: HeritageMap) {
+  claim identical(
+    places.filter_map(place => approved_part(place, map)),
+    only_public(places).filter_map(place => approved_part(place, map)),
+  )
+
+  if places.size > 0 { only_public_places_count(places[..places.size - 1], map) }
 }
 
 proof fn filter_map_same<T: Exact, U: Exact>(a: [T], b: [T], f: fn(T) -> U?, g: fn(T) -> U?) {

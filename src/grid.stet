@@ -2,6 +2,8 @@
 //
 // The grid starts at longitude 0 and latitude 0. A square has its south and west sides but not its
 // north and east ones, except at the north pole and the 180th meridian, where the grid ends.
+part proofs/merging
+
 import ./shapes { Latitude, Longitude, Position, Shape, units_per_degree }
 
 // A square's side is 0.02 degrees. It isn't an option, because copies on different grids could be
@@ -16,7 +18,7 @@ pub type Row = Int where -last_row - 1 <= it <= last_row
 
 // Squares that are side by side in one row, including both ends. Sets of squares are kept as runs,
 // so that a large territory takes memory for its edge and not for its area.
-pub data Run { row: Row, west: Column, east: Column }
+pub data Run { row: Row, west: Column, east: Column } where west <= east
 
 pub fn column_of(longitude: Longitude) -> Column {
   claim result * side <= longitude
@@ -41,6 +43,15 @@ pub spec fn has_square(runs: [Run], row: Int, column: Int) -> Bool {
   any run in runs { run.row == row and run.west <= column <= run.east }
 }
 
+// The runs are in order, and no two overlap or could be joined.
+pub spec fn is_merged(runs: [Run]) -> Bool {
+  every j in 0..runs.size {
+    every i in 0..j {
+      runs[i].row < runs[j].row or (runs[i].row == runs[j].row and runs[i].east + 1 < runs[j].west)
+    }
+  }
+}
+
 // Returns the same squares as the fewest runs, from south to north and then from west to east. So
 // the result doesn't show how many places there were, or in what order.
 pub fn merge(runs: [Run]) -> List<Run> {
@@ -48,12 +59,17 @@ pub fn merge(runs: [Run]) -> List<Run> {
     has_square(result, row, column) == has_square(runs, row, column)
   }
 
+  claim is_merged(result)
+
   sorted = runs.sorted_by(run => (run.row, run.west))
   var merged = List<Run>()
   for at, run in sorted {
     invariant every row: Int, column: Int {
       has_square(merged, row, column) == has_square(sorted[..at], row, column)
     }
+
+    invariant is_merged(merged)
+    invariant every later in sorted[at..] { can_follow(merged, later) }
 
     add_run(edit merged, run)
   }
@@ -63,6 +79,9 @@ pub fn merge(runs: [Run]) -> List<Run> {
 
 // Lengthens the last run if the new one starts in it or right after it.
 fn add_run(edit runs: List<Run>, run: Run) {
+  proved require is_merged(runs) and can_follow(runs, run)
+  claim is_merged(runs)
+  claim runs.last() is some(last) and last.row == run.row and last.west <= run.west
   claim every row: Int, column: Int {
     has_square(runs, row, column)
       == (has_square(old runs, row, column) or (run.row == row and run.west <= column <= run.east))
@@ -87,6 +106,13 @@ pub fn cover(shape: Shape) -> List<Run> {
       merge(polygon.rings().flat_map(ring => cover_line(ring) + cover_inside(ring)))
   }
 }
+
+pub spec fn covers(shape: Shape, row: Int, column: Int) -> Bool {
+  known_cover(shape) is some(runs) and has_square(runs, row, column)
+}
+
+// To a proof, this is none if the call runs out of memory, so `covers` always has a value.
+fn known_cover(shape: Shape) -> List<Run>? { cover(shape) }
 
 pub proof fn a_point_gets_its_own_square(position: Position) {
   claim cover(:point(position)) is [run]

@@ -1,8 +1,9 @@
 // Writes the shared file. It has none of the office's folders, whose names and order tell too much.
+part secrecy
+
 import markup
 import ./areas
 import ./disclosure { Disclosure, PublicPlace }
-import ./heritage_map { HeritageMap }
 import ./shapes { Polygon, Position, Shape }
 
 const area_notice = "Consult the Tribal Historic Preservation Office before planning work here."
@@ -34,19 +35,6 @@ pub fn write(disclosure: Disclosure) -> Text {
     </kml>
 
     """
-}
-
-pub proof fn moves_never_change_the_file(before: HeritageMap, after: HeritageMap) {
-  require before.folders == after.folders, before.places.size == after.places.size
-  require every i in 0..before.places.size {
-    disclosure.is_unseen_move(before.places[i], after.places[i])
-  }
-
-  claim if disclosure.disclose(before) returns first and disclosure.disclose(after) returns second {
-    write(first) == write(second)
-  }
-
-  disclosure.moves_are_not_disclosed(before, after)
 }
 
 fn area_placemark(number: Int, area: Polygon) -> Text {

@@ -94,3 +94,12 @@ test "a restricted polygon's inner ring gets an area, even outside the outer one
   expect copy_of(placemark("a", "restricted", "<Polygon>{rings}</Polygon>"))
     == copy_of(placemark("a", "restricted", first + second))
 }
+
+test "a restricted point can be moved unseen when its place has other shapes too" {
+  trail = "<LineString><coordinates>1.01,2.01 1.07,2.03</coordinates></LineString>"
+  others = each(point("1.011,2.011"), trail)
+  before = "<MultiGeometry>{point("1.001,2.001")}{others}</MultiGeometry>"
+  after = "<MultiGeometry>{point("1.019,2.019")}{others}</MultiGeometry>"
+  expect copy_of(placemark("a", "restricted", before))
+    == copy_of(placemark("a", "restricted", after))
+}
