@@ -103,3 +103,14 @@ test "a restricted point can be moved unseen when its place has other shapes too
   expect copy_of(placemark("a", "restricted", before))
     == copy_of(placemark("a", "restricted", after))
 }
+
+test "protected places can be reworded or added unseen, until public text gives their words" {
+  museum = placemark("Museum", "public", description("By the cold spring") + point("1,2"))
+  site = placemark("Eagle Rock", "restricted", point("3,4"))
+  reworded = placemark("Heron Hill", "restricted", description("Steep") + point("3,4"))
+  shared = copy_of(museum + folder("Sites", "restricted", site))
+  expect copy_of(museum + folder("Graves", "restricted", reworded)) == shared
+  expect copy_of(placemark("Burial", "withheld", point("1,2")) + museum + site) == shared
+  expect copy_of(placemark("Cold Spring", "withheld") + museum + site)
+    == shared.replace("\n      <description>By the cold spring</description>", "")
+}

@@ -56,6 +56,104 @@ pub proof fn moves_never_change_the_file(before: HeritageMap, after: HeritageMap
   disclosure.nothing_else_is_disclosed(before, after)
 }
 
+// No public name or description gives the label's name or description.
+spec fn is_unmentioned(label: Label, map: HeritageMap) -> Bool {
+  every place in map.places {
+    if place.level() == :public {
+      not gives_label(place.label.name, label) and not gives_label(place.label.description, label)
+    }
+  }
+}
+
+spec fn is_unseen_rewording(before: Label, after: Label, map: HeritageMap) -> Bool {
+  (before.name == after.name and before.description == after.description)
+    or (is_unmentioned(before, map) and is_unmentioned(after, map))
+}
+
+// Protected places and folders can be renamed and redescribed, so long as no public text gives
+// their old or their new words.
+pub proof fn rewording_never_changes_the_file(before: HeritageMap, after: HeritageMap) {
+  require before.places.size == after.places.size, before.folders.size == after.folders.size
+  require every i, was in before.places {
+    after.places[i] == Place { ..was, label: after.places[i].label }
+      and if was.level() == :public {
+        after.places[i].label == was.label
+      } else {
+        is_unseen_rewording(was.label, after.places[i].label, before)
+      }
+  }
+
+  require every i, was in before.folders {
+    after.folders[i].levels == was.levels
+      and is_unseen_rewording(was.label, after.folders[i].label, before)
+  }
+
+  claim if disclosure.disclose(before) returns first and disclosure.disclose(after) returns second {
+    write(first) == write(second)
+  }
+
+  prove every i in 0..before.places.size { before.places[i].level() == after.places[i].level() }
+
+  same_public_places(before.places, after.places)
+  same_restricted_squares(before.places, after.places)
+  prove every place in before.places {
+    if place.level() == :public {
+      gives_secret(place.label.name, before) == gives_secret(place.label.name, after)
+        and gives_secret(place.label.description, before)
+          == gives_secret(place.label.description, after)
+    }
+  } by {
+    same_secrets(place.label.name, before, after)
+    same_secrets(place.label.description, before, after)
+  }
+
+  disclosure.nothing_else_is_disclosed(before, after)
+}
+
+// A withheld place can be added anywhere, or taken out, so long as no public text gives its words.
+pub proof fn a_withheld_place_never_changes_the_file(
+  before: HeritageMap,
+  after: HeritageMap,
+  at: Int,
+) {
+  require 0 <= at < after.places.size, after.places[at].level() == :withheld
+  require before.places == after.places[..at] + after.places[at + 1..],
+    before.folders == after.folders
+  require is_unmentioned(after.places[at].label, before)
+
+  claim if disclosure.disclose(before) returns first and disclosure.disclose(after) returns second {
+    write(first) == write(second)
+  }
+
+  spec added = after.places[at]
+  prove every place in before.places { after.places.has(place) }
+  prove every place in after.places { place == added or before.places.has(place) }
+  prove identical(disclosure.only_public(before.places), disclosure.only_public(after.places)) by {
+    prove after.places == after.places[..at] + [added] + after.places[at + 1..]
+  }
+
+  prove every text: Text {
+    gives_secret(text, after) == (gives_secret(text, before) or gives_label(text, added.label))
+  }
+
+  disclosure.nothing_else_is_disclosed(before, after)
+}
+
+proof fn same_secrets(text: Str, a: HeritageMap, b: HeritageMap) {
+  require a.places.size == b.places.size, a.folders.size == b.folders.size
+  require every i, place in a.places {
+    place.level() == b.places[i].level()
+      and gives_label(text, place.label) == gives_label(text, b.places[i].label)
+  }
+
+  require every i, folder in a.folders {
+    folder.levels == b.folders[i].levels
+      and gives_label(text, folder.label) == gives_label(text, b.folders[i].label)
+  }
+
+  claim gives_secret(text, a) == gives_secret(text, b)
+}
+
 spec fn have_same_squares(a: [Shape], b: [Shape]) -> Bool {
   every row: Int, column: Int {
     (any shape in a { grid.covers(shape, row, column) })
