@@ -15,6 +15,8 @@ pub data Label {
 pub type Field = name | description
 
 pub fn Label.text(self, field: Field) -> Str {
+  claim result == if field == :name { @name } else { @description }
+
   match field {
     :name => @name
     :description => @description

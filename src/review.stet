@@ -1,8 +1,8 @@
 // The private review, which tells staff what was left out of the copy and what to look at.
 import printf
-import ./heritage_map { Field, HeritageMap, Place }
+import ./heritage_map { Field, HeritageMap, Label, Place }
 import ./locations { Locations }
-import ./secrets { Secret, Secrets }
+import ./secrets { Secret, Secrets, gives_secret, is_all_given }
 import ./sharing { Level }
 
 // A public place's name or description that gives a secret.
@@ -20,14 +20,54 @@ pub type Review {
 }
 
 pub fn Review.of(map: HeritageMap) -> Review {
-  without_level = map.places.filter(place => place.own_levels.is_empty())
-  without_shape = map.places.filter(place => place.level() != :withheld and place.shapes.is_empty())
+  // Each public name or description that gives a secret is listed, with all the secrets it gives.
+  claim every place in map.places {
+    if place.level() == :public {
+      (not gives_secret(place.label.name, map)
+          or is_listed(result.mentions, place.label, :name, map.protected_labels()))
+        and (not gives_secret(place.label.description, map)
+          or is_listed(result.mentions, place.label, :description, map.protected_labels()))
+    }
+  }
+
+  claim every mention in result.mentions { gives_secret(mention.text, map) }
+
+  // The harm: planners hear nothing of a place, though staff never chose that and aren't told.
+  claim every place in map.places {
+    if place.own_levels.is_empty() { result.without_level.has(place.label.path) }
+  }
+
+  claim every place in map.places {
+    if place.level() is :public | :restricted and place.shapes.is_empty() {
+      result.without_shape.has(place.label.path)
+    }
+  }
+
   Review {
     levels: map.places.map(place => place.level()),
     giveaways: find_giveaways(map.places),
     mentions: find_mentions(map.places, Secrets.of_map(map)),
-    without_level: without_level.map(place => place.label.path),
-    without_shape: without_shape.map(place => place.label.path),
+    without_level: map.places.filter_map(place => if place.own_levels.is_empty() {
+      place.label.path
+    } else {
+      none
+    }),
+    without_shape: map.places.filter_map(
+      place => if place.level() != :withheld and place.shapes.is_empty() {
+        place.label.path
+      } else {
+        none
+      }
+    ),
+  }
+}
+
+spec fn is_listed(mentions: [Mention], label: Label, field: Field, protected: [Label]) -> Bool {
+  any mention in mentions {
+    mention.path == label.path
+      and mention.field == field
+      and mention.text == label.text(field)
+      and is_all_given(mention.secrets, mention.text, protected)
   }
 }
 
@@ -55,18 +95,43 @@ fn find_giveaways(places: [Place]) -> List<Giveaway> {
 }
 
 fn find_mentions(places: [Place], secrets: Secrets) -> List<Mention> {
-  var mentions = List<Mention>()
-  for place in places {
-    if place.level() != :public { continue }
-    for field in Field.all {
-      text = place.label.text(field)
-      found = secrets.found_in(text)
-      if found.is_empty() { continue }
-      mentions.push(Mention { path: place.label.path, field, text, secrets: found })
+  claim every place in places {
+    if place.level() == :public {
+      (not secrets.are_in(place.label.name)
+          or is_listed(result, place.label, :name, secrets.labels))
+        and (not secrets.are_in(place.label.description)
+          or is_listed(result, place.label, :description, secrets.labels))
     }
   }
 
+  claim every mention in result { secrets.are_in(mention.text) }
+
+  var mentions = List<Mention>()
+  for at, place in places {
+    invariant every done in places[..at] {
+      if done.level() == :public {
+        (not secrets.are_in(done.label.name)
+            or is_listed(mentions, done.label, :name, secrets.labels))
+          and (not secrets.are_in(done.label.description)
+            or is_listed(mentions, done.label, :description, secrets.labels))
+      }
+    }
+
+    invariant every mention in mentions { secrets.are_in(mention.text) }
+
+    if place.level() != :public { continue }
+    if mention_in(place.label, :name, secrets) is some(found) { mentions.push(found) }
+    if mention_in(place.label, :description, secrets) is some(found) { mentions.push(found) }
+  }
+
   mentions
+}
+
+fn mention_in(label: Label, field: Field, secrets: Secrets) -> Mention? {
+  text = label.text(field)
+  found = secrets.found_in(text)
+  if found.is_empty() { return none }
+  Mention { path: label.path, field, text, secrets: found }
 }
 
 pub fn Review.finding_count(self) -> Int {

@@ -82,3 +82,35 @@ test "so is a public park with a hole cut out for a protected place" {
   expect review_of(park + placemark("Graves", "withheld", site)).giveaways
     == [Giveaway { path: "Park", part: "shape", protected_path: "Graves" }]
 }
+
+test "a public name is searched too, and every secret in a text is listed" {
+  trail = placemark(
+    "Eagle Rock to Heron Spring",
+    "public",
+    description("Heron Spring is used at midsummer") + point("1,2"),
+  )
+  sites = placemark("Eagle Rock", "withheld")
+    + placemark("Heron Spring", "withheld", description("Used at midsummer."))
+  review = review_of(trail + sites)
+  expect review.finding_count() == 2
+  expect review.report().ends_with("""
+    - The name of Eagle Rock to Heron Spring
+        > Eagle Rock to Heron Spring
+        has the name of Eagle Rock
+        has the name of Heron Spring
+    - The description of Eagle Rock to Heron Spring
+        > Heron Spring is used at midsummer
+        has the name of Heron Spring
+        has the description of Heron Spring
+
+    """)
+}
+
+test "a place that's left out for having no shape is listed, unless it's withheld anyway" {
+  places = placemark("Brochure", "public")
+    + placemark("Sketch", "restricted")
+    + placemark("Note", "withheld")
+  review = review_of(places)
+  expect review.finding_count() == 2
+  expect review.report().ends_with("shared.\n\n- Brochure\n- Sketch\n")
+}

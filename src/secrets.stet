@@ -71,7 +71,7 @@ fn Secrets.of(labels: [Label]) -> Secrets {
 
 pub fn Secrets.found_in(self, text: Str) -> List<Secret> {
   claim is_all_given(result, text, @labels)
-  claim result.is_empty() == not any label in @labels { gives_label(text, label) }
+  claim result.is_empty() == not @are_in(text)
 
   found = @finder.find(text).map(index => @all[index])
   prove is_all_given(found, text, @labels)
@@ -91,7 +91,9 @@ pub fn Secrets.of_map(map: HeritageMap) -> Secrets {
 }
 
 pub spec fn Secrets.are_those_of(self, map: HeritageMap) -> Bool {
-  every text: Text {
-    gives_secret(text, map) == any label in @labels { gives_label(text, label) }
-  }
+  every text: Text { gives_secret(text, map) == @are_in(text) }
+}
+
+pub spec fn Secrets.are_in(self, text: Str) -> Bool {
+  any label in @labels { gives_label(text, label) }
 }
