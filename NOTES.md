@@ -45,6 +45,7 @@
   every public text with that word, until it's renamed. If protected places share a name, the review
   gives the first.
 - A public place is at a protected location if one of its points or corners is within 0.0001° (about
-  10 m) of one of that place's.
+  10 m) of one of that place's. If a shape or a text gives several locations, the review names one
+  of them.
 - Only the user who ran the command can read the review. Both output files are replaced if they
   exist.

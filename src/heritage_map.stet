@@ -1,6 +1,6 @@
 // The office's map, as far as it's read. Camera views, styles, times, links and data fields have no
 // place in these types, so nothing later can copy them.
-import ./shapes { Shape }
+import ./shapes { Position, Shape }
 import ./sharing { Level }
 
 pub data HeritageMap { places: List<Place> = [], folders: List<Folder> = [] }
@@ -37,6 +37,16 @@ pub fn Place.level(self) -> Level {
   claim @own_levels.is_empty() or @own_levels.has(result) or @enclosing_levels.has(result)
 
   sharing.level_of_place(@own_levels, @enclosing_levels)
+}
+
+pub spec fn Place.has_vertex(self, position: Position) -> Bool {
+  any shape in @shapes { shape.has_vertex(position) }
+}
+
+pub fn Place.vertices(self) -> List<Position> {
+  claim every position: Position { result.has(position) == @has_vertex(position) }
+
+  @shapes.flat_map(shape => shape.vertices())
 }
 
 pub fn Place.protected_label(self) -> Label? {

@@ -11,19 +11,74 @@ const tolerance = units_per_degree / 10_000
 
 type Vertex { position: Position, place: Size }
 
-// The protected places' points and corners, in cells as wide as the tolerance.
-pub type Locations { cells: Map<(Int, Int), List<Vertex>> }
+// The protected places' points and corners, in cells as wide as the tolerance. `places` is only
+// for the claims.
+pub type Locations { cells: Cells, pub readonly places: ProofOnly<List<Place>> }
+  claim @places.size <= Size.max_items()
+  claim holds_just(@cells, @places)
+
+type Cells = Map<(Int, Int), List<Vertex>>
+
+spec fn holds(cells: Cells, vertex: Vertex) -> Bool {
+  cells.get(cell_of(vertex.position)) is some(vertices) and vertices.has(vertex)
+}
+
+spec fn is_protected(vertex: Vertex, places: [Place]) -> Bool {
+  places.get(vertex.place) is some(place)
+    and place.level() != :public
+    and place.has_vertex(vertex.position)
+}
+
+spec fn holds_only(cells: Cells, places: [Place]) -> Bool {
+  every _, vertices in cells {
+    every vertex in vertices { is_protected(vertex, places) }
+  }
+}
+
+spec fn holds_just(cells: Cells, places: [Place]) -> Bool {
+  holds_only(cells, places) and every vertex: Vertex {
+    if is_protected(vertex, places) { holds(cells, vertex) }
+  }
+}
+
+// The place is protected, and has a point or a corner within 0.0001 degrees of one of the
+// positions.
+pub spec fn is_given_away(place: Place, positions: [Position]) -> Bool {
+  place.level() != :public and any position in positions {
+    any corner: Position {
+      place.has_vertex(corner)
+        and -1000 <= corner.longitude - position.longitude <= 1000
+        and -1000 <= corner.latitude - position.latitude <= 1000
+    }
+  }
+}
 
 pub fn Locations.of(places: [Place]) -> Locations {
-  var cells = Map<(Int, Int), List<Vertex>>()
+  claim result.places == places
+
+  var cells = Cells()
   for at, place in places {
+    invariant holds_only(cells, places)
+    invariant every vertex: Vertex {
+      if vertex.place < at and is_protected(vertex, places) { holds(cells, vertex) }
+    }
+
     if place.level() == :public { continue }
-    for position in place.shapes.flat_map(shape => shape.vertices()) {
+    positions = place.vertices()
+    for i, position in positions {
+      invariant holds_only(cells, places)
+      invariant every vertex: Vertex {
+        if (vertex.place < at and is_protected(vertex, places))
+            or (vertex.place == at and positions[..i].has(vertex.position)) {
+          holds(cells, vertex)
+        }
+      }
+
       cells.get_or_insert(cell_of(position), []).push(Vertex { position, place: at })
     }
   }
 
-  Locations { cells }
+  Locations { cells, places: proof_only(places) }
 }
 
 fn cell_of(position: Position) -> (Int, Int) {
@@ -32,14 +87,48 @@ fn cell_of(position: Position) -> (Int, Int) {
 
 // Returns the index of a protected place that's at one of the positions.
 pub fn Locations.place_at_any(self, positions: [Position]) -> Size? {
-  for position in positions {
-    (column, row) = cell_of(position)
-    for x in column - 1..=column + 1 {
-      for y in row - 1..=row + 1 {
-        vertices = @cells.get((x, y)) else continue
-        near = vertices.first_where(vertex => are_near(vertex.position, position)) else continue
-        return near.place
+  claim if result is some(at) { at < @places.size and is_given_away(@places[at], positions) }
+  claim if result is none {
+    every place in @places { not is_given_away(place, positions) }
+  }
+
+  for i, position in positions {
+    invariant every done in positions[..i] {
+      every vertex: Vertex {
+        not (holds(@cells, vertex) and are_near(vertex.position, done))
       }
+    }
+
+    if @vertex_near(position) is some(near) { return near.place }
+  }
+
+  prove every at, place in @places {
+    every corner: Position {
+      if place.level() != :public and place.has_vertex(corner) {
+        holds(@cells, Vertex { position: corner, place: at })
+      }
+    }
+  }
+
+  none
+}
+
+fn Locations.vertex_near(self, position: Position) -> Vertex? {
+  claim if result is some(near) {
+    is_protected(near, @places) and are_near(near.position, position)
+  }
+
+  claim if result is none {
+    every vertex: Vertex {
+      not (holds(@cells, vertex) and are_near(vertex.position, position))
+    }
+  }
+
+  (column, row) = cell_of(position)
+  for x in column - 1..=column + 1 {
+    for y in row - 1..=row + 1 {
+      vertices = @cells.get((x, y)) else continue
+      return vertices.first_where(vertex => are_near(vertex.position, position)) else continue
     }
   }
 

@@ -1,15 +1,17 @@
 // The private review, which tells staff what was left out of the copy and what to look at.
 import printf
 import ./heritage_map { Field, HeritageMap, Label, Place }
-import ./locations { Locations }
+import ./locations { Locations, is_given_away }
 import ./secrets { Secret, Secrets, gives_secret, is_all_given }
+import ./shapes { Position }
 import ./sharing { Level }
 
 // A public place's name or description that gives a secret.
 data Mention { path: Text, field: Field, text: Text, secrets: List<Secret> }
 
 // A public place whose shape, name or description has a protected place's position.
-data Giveaway { path: Text, part: Text, protected_path: Text }
+data Giveaway { path: Text, part: Part, protected_path: Text }
+type Part = shape | name | description
 
 pub type Review {
   levels: List<Level>,  // one for each place
@@ -31,6 +33,27 @@ pub fn Review.of(map: HeritageMap) -> Review {
   }
 
   claim every mention in result.mentions { gives_secret(mention.text, map) }
+
+  // So is each public shape, name or description that has a protected place's position.
+  claim every place in map.places {
+    if place.level() == :public {
+      is_pointed_out(result.giveaways, place, :shape, place.vertices(), map.places)
+        and is_pointed_out(
+          result.giveaways,
+          place,
+          :name,
+          locations.positions_in(place.label.name),
+          map.places,
+        )
+        and is_pointed_out(
+          result.giveaways,
+          place,
+          :description,
+          locations.positions_in(place.label.description),
+          map.places,
+        )
+    }
+  }
 
   // The harm: planners hear nothing of a place, though staff never chose that and aren't told.
   claim every place in map.places {
@@ -71,27 +94,64 @@ spec fn is_listed(mentions: [Mention], label: Label, field: Field, protected: [L
   }
 }
 
+// If the positions give away any protected place, one of those places is named.
+spec fn is_pointed_out(
+  giveaways: [Giveaway],
+  place: Place,
+  part: Part,
+  positions: [Position],
+  places: [Place],
+) -> Bool {
+  (every other in places { not is_given_away(other, positions) }) or any found in giveaways {
+    found.path == place.label.path and found.part == part and any other in places {
+      other.label.path == found.protected_path and is_given_away(other, positions)
+    }
+  }
+}
+
 fn find_giveaways(places: [Place]) -> List<Giveaway> {
-  protected = Locations.of(places)
-  var giveaways = List<Giveaway>()
-  for place in places {
-    if place.level() != :public { continue }
-    parts = [
-      ("shape", place.shapes.flat_map(shape => shape.vertices())),
-      ("name", locations.positions_in(place.label.name)),
-      ("description", locations.positions_in(place.label.description)),
-    ]
-    for (part, positions) in parts {
-      at = protected.place_at_any(positions) else continue
-      giveaways.push(Giveaway {
-        path: place.label.path,
-        part,
-        protected_path: places[at].label.path,
-      })
+  claim every place in places {
+    if place.level() == :public {
+      is_pointed_out(result, place, :shape, place.vertices(), places)
+        and is_pointed_out(result, place, :name, locations.positions_in(place.label.name), places)
+        and is_pointed_out(
+          result,
+          place,
+          :description,
+          locations.positions_in(place.label.description),
+          places,
+        )
     }
   }
 
-  giveaways
+  protected = Locations.of(places)
+  places.flat_map(place => giveaways_by(place, places, protected))
+}
+
+fn giveaways_by(place: Place, places: [Place], protected: Locations) -> List<Giveaway> {
+  proved require protected.places == places
+  claim if place.level() == :public {
+    is_pointed_out(result, place, :shape, place.vertices(), places)
+      and is_pointed_out(result, place, :name, locations.positions_in(place.label.name), places)
+      and is_pointed_out(
+        result,
+        place,
+        :description,
+        locations.positions_in(place.label.description),
+        places,
+      )
+  }
+
+  if place.level() != :public { return [] }
+  parts = [
+    (Part.shape, place.vertices()),
+    (Part.name, locations.positions_in(place.label.name)),
+    (Part.description, locations.positions_in(place.label.description)),
+  ]
+  parts.filter_map(((part, positions)) => {
+    at = try protected.place_at_any(positions)
+    Giveaway { path: place.label.path, part, protected_path: places[at].label.path }
+  })
 }
 
 fn find_mentions(places: [Place], secrets: Secrets) -> List<Mention> {
@@ -160,7 +220,7 @@ pub fn Review.report(self) -> Text {
     "Protected locations in public places",
     "These were NOT removed from the copy. Check each one before you send it.",
     @giveaways.map(
-      found => "- The {found.part} of {found.path} gives the location of {found.protected_path}"
+      found => "- The {found.part.name} of {found.path} gives the location of {found.protected_path}"
     ),
   )
   lines += section(

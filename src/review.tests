@@ -71,6 +71,16 @@ test "a public place that gives a protected location is pointed out" {
     """)
 }
 
+test "so is one whose name gives it, with each part that does" {
+  rock = placemark("Eagle Rock", "withheld", point("-120.5112,46.2537"))
+  fix = placemark("46.2537, -120.5112", "public", point("-120.5112,46.2537"))
+  expect review_of(rock + fix).report().ends_with("""
+    - The shape of 46.2537, -120.5112 gives the location of Eagle Rock
+    - The name of 46.2537, -120.5112 gives the location of Eagle Rock
+
+    """)
+}
+
 test "so is a public park with a hole cut out for a protected place" {
   site = "<LinearRing><coordinates>1,1 2,1 1,2</coordinates></LinearRing>"
   outer = "<outerBoundaryIs><LinearRing><coordinates>0,0 9,0 0,9</coordinates></LinearRing></outerBoundaryIs>"
@@ -80,7 +90,7 @@ test "so is a public park with a hole cut out for a protected place" {
     "<Polygon>{outer}<innerBoundaryIs>{site}</innerBoundaryIs></Polygon>",
   )
   expect review_of(park + placemark("Graves", "withheld", site)).giveaways
-    == [Giveaway { path: "Park", part: "shape", protected_path: "Graves" }]
+    == [Giveaway { path: "Park", part: :shape, protected_path: "Graves" }]
 }
 
 test "a public name is searched too, and every secret in a text is listed" {

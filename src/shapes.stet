@@ -26,7 +26,20 @@ pub fn Shape.lines(self) -> List<List<Position>> {
   }
 }
 
-pub fn Shape.vertices(self) -> List<Position> { @lines().flat_map(line => line) }
+pub spec fn Shape.has_vertex(self, position: Position) -> Bool {
+  match self {
+    :point(only) => only == position
+    :line(positions) => positions.has(position)
+    :polygon(polygon) => polygon.outer.has(position)
+      or any hole in polygon.holes { hole.has(position) }
+  }
+}
+
+pub fn Shape.vertices(self) -> List<Position> {
+  claim every position: Position { result.has(position) == @has_vertex(position) }
+
+  @lines().flat_map(line => line)
+}
 
 // Rounds down, as the grid does, so that rounding never carries a position into another square.
 pub fn parse_angle(text: Str) -> Int? {
