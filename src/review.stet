@@ -195,6 +195,12 @@ fn mention_in(label: Label, field: Field, secrets: Secrets) -> Mention? {
 }
 
 pub fn Review.finding_count(self) -> Int {
+  claim (result == 0)
+    == (@giveaways.is_empty()
+      and @mentions.is_empty()
+      and @without_level.is_empty()
+      and @without_shape.is_empty())
+
   @giveaways.size + @mentions.size + @without_level.size + @without_shape.size
 }
 
@@ -211,6 +217,19 @@ pub fn Review.summary(self) -> Text {
 }
 
 pub fn Review.report(self) -> Text {
+  @lines().map(line => "{printf.replace_control_chars(line)}\n").join("")
+}
+
+fn Review.lines(self) -> List<Text> {
+  // Nothing that was found is left off the page.
+  claim every found in @giveaways { result.has(giveaway_line(found)) }
+  claim every mention in @mentions {
+    every line in mention_lines(mention) { result.has(line) }
+  }
+
+  claim every path in @without_level { result.has("- {path}") }
+  claim every path in @without_shape { result.has("- {path}") }
+
   var lines: List<Text> = [
     "PRIVATE: this review names protected places. Don't send it with the copy.",
     "",
@@ -219,9 +238,7 @@ pub fn Review.report(self) -> Text {
   lines += section(
     "Protected locations in public places",
     "These were NOT removed from the copy. Check each one before you send it.",
-    @giveaways.map(
-      found => "- The {found.part.name} of {found.path} gives the location of {found.protected_path}"
-    ),
+    @giveaways.map(found => giveaway_line(found)),
   )
   lines += section(
     "Withheld names in public text",
@@ -238,21 +255,29 @@ pub fn Review.report(self) -> Text {
     "These are public or restricted, but were left out. Only points, lines and polygons are shared.",
     @without_shape.map(path => "- {path}"),
   )
-  lines.map(line => "{printf.replace_control_chars(line)}\n").join("")
+  lines
 }
 
 fn section(title: Str, advice: Str, body: [Text]) -> List<Text> {
+  claim every line in body { result.has(line) }
+
   if body.is_empty() { return [] }
   heading: List<Text> = ["", title, "=".repeat(title.size), advice, ""]
   heading + body
 }
 
-fn mention_lines(mention: Mention) -> List<Text> {
-  var lines: List<Text> = ["- The {mention.field.name} of {mention.path}"]
-  for line in mention.text.lines() { lines.push("    > {line}") }
-  for secret in mention.secrets {
-    lines.push("    has the {secret.field.name} of {secret.path}")
-  }
-
-  lines
+fn giveaway_line(found: Giveaway) -> Text {
+  "- The {found.part.name} of {found.path} gives the location of {found.protected_path}"
 }
+
+fn mention_lines(mention: Mention) -> List<Text> {
+  claim result.has("- The {mention.field.name} of {mention.path}")
+  claim every secret in mention.secrets { result.has(secret_line(secret)) }
+
+  heading: List<Text> = ["- The {mention.field.name} of {mention.path}"]
+  heading
+    + mention.text.lines().map(line => "    > {line}")
+    + mention.secrets.map(secret => secret_line(secret))
+}
+
+fn secret_line(secret: Secret) -> Text { "    has the {secret.field.name} of {secret.path}" }
