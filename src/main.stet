@@ -30,8 +30,31 @@ type SameFile {}
 // The copy is only ever saved after its review, and there's no other way to write a file.
 claim before io.save(_, _, _) { io.save_private returned _ }
 claim never uses files except [files.read, io.save, io.save_private, io.remove]
+claim never uses io.save except [run]
+claim never uses io.save_private except [run]
+claim never uses io.remove except [run]
 
 fn run(options: Options) -> Exit {
+  // The copy's file only gets the copy, once the review of the same map is in the review's file.
+  claim before io.save(path, saved, _) {
+    path == options.shared.path() and any kml_reader.read(_) returned read_map {
+      saved == kml_writer.write(disclosure.disclose(read_map))
+        and any io.save_private(private_path, private) returned _ {
+          private_path == options.review.path() and private == Review.of(read_map).report()
+        }
+    }
+  }
+
+  // No file is written or removed until the system has said that it isn't the office's map.
+  claim before io.save(path, _, _) { is_not_the_map(options, path) }
+  claim before io.save_private(path, _) { is_not_the_map(options, path) }
+  claim before io.remove(path, _) { is_not_the_map(options, path) }
+
+  // Staff are only told that the copy is ready if the review found nothing.
+  claim if succeeds and result == :ready {
+    any kml_reader.read(_) returned read_map { Review.of(read_map).finding_count() == 0 }
+  }
+
   (map_path, copy_path, review_path) =
     (options.map.path(), options.shared.path(), options.review.path())
   if io.is_same_file(map_path, copy_path)
@@ -55,6 +78,12 @@ fn run(options: Options) -> Exit {
   io.save(copy_path, shared)
   Console.print(review.summary())
   if review.finding_count() == 0 { :ready } else { :needs_review }
+}
+
+spec fn is_not_the_map(options: Options, path: Path) -> Bool {
+  any io.is_same_file(first, second) returned is_same {
+    first == options.map.path() and second == path and not is_same
+  }
 }
 
 fn report(exit: Exit, message: Str) -> u8 {

@@ -49,6 +49,29 @@ test "the office's map is never overwritten" with scenarios {
   })
 }
 
+test "each kind of refusal says what to mend, and writes nothing" with scenarios {
+  across = "<LineString><coordinates>179.9,52 -179.9,52</coordinates></LineString>"
+  (map, problem) = each(
+    ("PK", "this is a KMZ or another zip file; save the map as KML"),
+    ("<kml>", "the XML can't be read: no element found: line 1, column 5"),
+    ("<gpx/>", "this isn't a KML map"),
+    (
+      kml(placemark("a", "", point("1"))),
+      `"a" has coordinates that aren't a longitude and a latitude`,
+    ),
+    (
+      kml(placemark("a", "restricted", across)),
+      `"a" crosses the 180th meridian; split it in two there`,
+    ),
+  )
+  with_tool(() => {
+    write_file("map.kml", map)
+    expect run_command(share)
+      == CommandResult { exit_code: 1, stderr: "heritage-map: nothing was written: {problem}\n" }
+    expect read_file("copy.kml") is none and read_file("review.txt") is none
+  })
+}
+
 test "a missing map is reported" with scenarios {
   with_tool(() => {
     expect run_command("x --copy copy.kml --review review.txt")
