@@ -2,8 +2,9 @@
 //
 // The grid starts at longitude 0 and latitude 0. A square has its south and west sides but not its
 // north and east ones, except at the north pole and the 180th meridian, where the grid ends.
-part proofs/merging
+part proofs/merging, proofs/lines
 
+import ./geometry { along, column_at, line_reaches, passes_through, row_at }
 import ./shapes { Latitude, Longitude, Position, Shape, units_per_degree }
 
 // A square's side is 0.02 degrees. It isn't an option, because copies on different grids could be
@@ -146,22 +147,67 @@ fn Segment.crossing(self, row: Row) -> (Column, Column) {
   )
 }
 
+// Returns the squares that the segment touches in one of its rows.
+fn Segment.run_in(self, row: Row) -> Run {
+  require row_of(@south.latitude) <= row <= row_of(@north.latitude)
+
+  entered = if row == row_of(@south.latitude) {
+    column_of(@south.longitude)
+  } else {
+    @crossing(row - 1).1
+  }
+
+  left = if row == row_of(@north.latitude) { column_of(@north.longitude) } else { @crossing(row).0 }
+  run_between(row, entered, left)
+}
+
 fn cover_line(positions: [Position]) -> List<Run> {
+  claim every row: Int, column: Int {
+    if line_reaches(positions, row, column) { has_square(result, row, column) }
+  }
+
   var runs = positions.map(position => square_of(position))
   for i in 1..positions.size {
-    segment = Segment.between(positions[i - 1], positions[i])
-    top_row = row_of(segment.north.latitude)
-    var entered = column_of(segment.south.longitude)
-    for row in row_of(segment.south.latitude)..top_row {
-      (left, next) = segment.crossing(row)
-      runs.push(run_between(row, entered, left))
-      entered = next
+    invariant every position in positions { runs.has(square_of(position)) }
+    invariant every done in 1..i {
+      every row: Int, column: Int {
+        if touches(positions[done - 1], positions[done], row, column) {
+          has_square(runs, row, column)
+        }
+      }
     }
 
-    runs.push(run_between(top_row, entered, column_of(segment.north.longitude)))
+    add_segment(edit runs, positions[i - 1], positions[i])
+  }
+
+  prove every i in 1..positions.size {
+    every row: Int, column: Int {
+      if passes_through(positions[i - 1], positions[i], row, column) {
+        touches(positions[i - 1], positions[i], row, column)
+      }
+    }
+  } by {
+    no_point_is_missed(positions[i - 1], positions[i])
   }
 
   runs
+}
+
+fn add_segment(edit runs: List<Run>, a: Position, b: Position) {
+  claim every run in old runs { runs.has(run) }
+  claim every row: Int, column: Int {
+    if touches(a, b, row, column) { has_square(runs, row, column) }
+  }
+
+  segment = Segment.between(a, b)
+  for row in row_of(segment.south.latitude)..row_of(segment.north.latitude) + 1 {
+    invariant every run in old runs { runs.has(run) }
+    invariant every done: Int, column: Int {
+      if done < row and touches(a, b, done, column) { has_square(runs, done, column) }
+    }
+
+    runs.push(segment.run_in(row))
+  }
 }
 
 fn run_between(row: Row, a: Column, b: Column) -> Run {
