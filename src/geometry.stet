@@ -1,6 +1,6 @@
 // What the claims mean by "on a line" and "inside a ring". None of this runs, and it shares nothing
 // with the code that finds squares and areas.
-import ./shapes { Position }
+import ./shapes { Position, Shape }
 
 pub spec fn column_at(longitude: Int) -> Int { min(longitude.floor_div(200_000), 8999) }
 pub spec fn row_at(latitude: Int) -> Int { min(latitude.floor_div(200_000), 4499) }
@@ -27,4 +27,40 @@ pub spec fn passes_through(a: Position, b: Position, row: Int, column: Int) -> B
 pub spec fn line_reaches(line: [Position], row: Int, column: Int) -> Bool {
   (any position in line { is_in_square(position, row, column) })
     or any i in 1..line.size { passes_through(line[i - 1], line[i], row, column) }
+}
+
+// Counts the stretch if it crosses the ray that goes west from `at`: 1 southward, and -1 northward.
+pub spec fn turn(a: Position, b: Position, at: Position) -> Int {
+  if b.latitude <= at.latitude < a.latitude and passes_west_of(b, a, at) { return 1 }
+  if a.latitude <= at.latitude < b.latitude and passes_west_of(a, b, at) { -1 } else { 0 }
+}
+
+pub spec fn passes_west_of(south: Position, north: Position, at: Position) -> Bool {
+  (north.longitude - south.longitude) * (at.latitude - south.latitude)
+    <= (at.longitude - south.longitude) * (north.latitude - south.latitude)
+}
+
+// How many times a closed ring goes counterclockwise around `at`. It's 0 outside the ring.
+pub spec fn winding(ring: [Position], at: Position) -> Int {
+  if ring.size < 2 { return 0 }
+  winding(ring[..ring.size - 1], at) + turn(ring[ring.size - 2], ring[ring.size - 1], at)
+}
+
+pub spec fn inside_reaches(ring: [Position], row: Int, column: Int) -> Bool {
+  ring.first() == ring.last()
+    and any at: Position { is_in_square(at, row, column) and winding(ring, at) != 0 }
+}
+
+// Some part of the shape is in the square.
+pub spec fn reaches(shape: Shape, row: Int, column: Int) -> Bool {
+  match shape {
+    :point(position) => is_in_square(position, row, column)
+    :line(positions) => line_reaches(positions, row, column)
+    :polygon(polygon) => ring_reaches(polygon.outer, row, column)
+      or any hole in polygon.holes { ring_reaches(hole, row, column) }
+  }
+}
+
+pub spec fn ring_reaches(ring: [Position], row: Int, column: Int) -> Bool {
+  line_reaches(ring, row, column) or inside_reaches(ring, row, column)
 }

@@ -2,9 +2,9 @@
 //
 // The grid starts at longitude 0 and latitude 0. A square has its south and west sides but not its
 // north and east ones, except at the north pole and the 180th meridian, where the grid ends.
-part proofs/merging, proofs/lines
+part proofs/merging, proofs/lines, proofs/rings
 
-import ./geometry { along, column_at, line_reaches, passes_through, row_at }
+import ./geometry { along, column_at, is_in_square, line_reaches, passes_through, row_at }
 import ./shapes { Latitude, Longitude, Position, Shape, units_per_degree }
 
 // A square's side is 0.02 degrees. It isn't an option, because copies on different grids could be
@@ -100,11 +100,14 @@ fn add_run(edit runs: List<Run>, run: Run) {
 // Returns the squares that any part of the shape is in. A polygon's holes are filled, since they
 // would tell more about it. So is one that strays outside it, which a viewer draws as an island.
 pub fn cover(shape: Shape) -> List<Run> {
+  claim every row: Int, column: Int {
+    if geometry.reaches(shape, row, column) { has_square(result, row, column) }
+  }
+
   match shape {
     :point(position) => [square_of(position)]
     :line(positions) => merge(cover_line(positions))
-    :polygon(polygon) =>
-      merge(polygon.rings().flat_map(ring => cover_line(ring) + cover_inside(ring)))
+    :polygon(polygon) => merge(polygon.rings().flat_map(ring => cover_ring(ring)))
   }
 }
 
@@ -166,6 +169,10 @@ fn cover_line(positions: [Position]) -> List<Run> {
     if line_reaches(positions, row, column) { has_square(result, row, column) }
   }
 
+  claim every row: Int, column: Int {
+    if touches_any(positions, row, column) { has_square(result, row, column) }
+  }
+
   var runs = positions.map(position => square_of(position))
   for i in 1..positions.size {
     invariant every position in positions { runs.has(square_of(position)) }
@@ -214,23 +221,114 @@ fn run_between(row: Row, a: Column, b: Column) -> Run {
   Run { row, west: min(a, b), east: max(a, b) }
 }
 
+fn cover_ring(ring: [Position]) -> List<Run> {
+  claim every row: Int, column: Int {
+    if geometry.ring_reaches(ring, row, column) { has_square(result, row, column) }
+  }
+
+  prove every row: Int, column: Int {
+    if geometry.inside_reaches(ring, row, column) and not touches_any(ring, row, column) {
+      northward_at_top(ring, row, column) != 0
+    }
+  } by {
+    untouched_square_is_alike(ring, row, column)
+  }
+
+  cover_line(ring) + cover_inside(ring)
+}
+
+// Where a ring crosses the top of a row, and 1 if it's heading north or -1 if south.
+type Crossing = (Row, Column, Int)
+
 // A square that the ring doesn't touch is all inside or all outside, so it's enough to test along
 // the top of each row. Whatever the ring winds around is inside, even where it crosses itself.
 fn cover_inside(ring: [Position]) -> List<Run> {
-  var crossings = List<(Row, Column, Int)>()
+  claim every row: Int, column: Int {
+    if ring.first() == ring.last() and northward_at_top(ring, row, column) != 0 {
+      has_square(result, row, column)
+    }
+  }
+
+  var crossings = List<Crossing>()
   for i in 1..ring.size {
-    segment = Segment.between(ring[i - 1], ring[i])
-    direction = (ring[i].latitude - ring[i - 1].latitude).sign()
-    for row in row_of(segment.south.latitude)..row_of(segment.north.latitude) {
-      crossings.push((row, segment.crossing(row).0, direction))
+    invariant ring.size > 0 or crossings.is_empty()
+    invariant every row: Int, column: Int {
+      sum_west(crossings, row, column) == northward_at_top(ring[..min(i, ring.size)], row, column)
+    }
+
+    invariant every row: Int {
+      ring.size == 0
+        or sum_south(crossings, row)
+          == min(row_of(ring[i - 1].latitude), row) - min(row_of(ring[0].latitude), row)
+    }
+
+    add_crossings(edit crossings, ring[i - 1], ring[i])
+  }
+
+  runs_between(crossings)
+}
+
+fn add_crossings(edit crossings: List<Crossing>, a: Position, b: Position) {
+  claim every row: Int, column: Int {
+    sum_west(crossings, row, column)
+      == sum_west(old crossings, row, column) + crossing_at_top(a, b, row, column)
+  }
+
+  claim every row: Int {
+    sum_south(crossings, row)
+      == sum_south(old crossings, row) + min(row_of(b.latitude), row) - min(row_of(a.latitude), row)
+  }
+
+  segment = Segment.between(a, b)
+  direction = (b.latitude - a.latitude).sign()
+  for row in row_of(segment.south.latitude)..row_of(segment.north.latitude) {
+    invariant every other: Int, column: Int {
+      sum_west(crossings, other, column)
+        == sum_west(old crossings, other, column)
+          + if other < row { crossing_at_top(a, b, other, column) } else { 0 }
+    }
+
+    invariant every other: Int {
+      spec count = min(row, other) - min(row_of(segment.south.latitude), other)
+      sum_south(crossings, other)
+        == sum_south(old crossings, other) + if direction > 0 { count } else { -count }
+    }
+
+    crossings.push((row, segment.crossing(row).0, direction))
+  }
+}
+
+fn runs_between(take crossings: List<Crossing>) -> List<Run> {
+  claim every row: Int, column: Int {
+    if sum_west(old crossings, row, column) != 0
+        and sum_south(old crossings, row) == 0
+        and sum_south(old crossings, row + 1) == 0 {
+      has_square(result, row, column)
     }
   }
 
   crossings.sort()
   var runs = List<Run>(), winding = 0
   for i, (row, column, direction) in crossings {
+    invariant winding == total(crossings[..i])
+    invariant every j in 1..i {
+      if total(crossings[..j]) != 0 {
+        runs.has(run_between(crossings[j].0, crossings[j - 1].1, crossings[j].1))
+      }
+    }
+
     if winding != 0 { runs.push(run_between(row, crossings[i - 1].1, column)) }
     winding += direction
+  }
+
+  prove every row: Int, column: Int {
+    if sum_west(crossings, row, column) != 0
+        and sum_south(crossings, row) == 0
+        and sum_south(crossings, row + 1) == 0 {
+      is_between_crossings(crossings, row, column)
+    }
+  } by {
+    inside_is_between_crossings(crossings, row, column)
   }
 
   runs
