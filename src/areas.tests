@@ -1,3 +1,5 @@
+import random
+
 // Reads a picture in which # is a square. Its last line is row 0.
 fn squares(picture: [Str]) -> List<Run> {
   var runs = List<Run>()
@@ -38,7 +40,7 @@ test "an empty square that's surrounded is a hole, even if it's open at a corner
 }
 
 // Counts the turns that a ring makes counterclockwise around a square's center.
-fn winding(ring: [Position], row: Int, column: Int) -> Int {
+fn turns_around(ring: [Position], row: Int, column: Int) -> Int {
   (x, y) = (column * grid.side + grid.side / 2, row * grid.side + grid.side / 2)
   var turns = 0
   for i in 1..ring.size {
@@ -65,8 +67,36 @@ test "in every picture of 4 by 4, the areas hold each square once and nothing el
     expect rings.all(ring => Set.of(ring).size == ring.size - 1)
     for i in 0..16 {
       (row, column) = (i / 4 - 2, i % 4 - 2)
-      expect rings.sum(ring => winding(ring, row, column)) == ((bits >> i) & 1)
-      expect areas.all(area => area.holes.all(hole => winding(hole, row, column) <= 0))
+      expect rings.sum(ring => turns_around(ring, row, column)) == ((bits >> i) & 1)
+      expect areas.all(area => area.holes.all(hole => turns_around(hole, row, column) <= 0))
+    }
+  }
+}
+
+// The proof adds up an area's rings, so it's this test that tells the outer one from the holes.
+test "in larger pictures, each square is in one area's outer ring and in none of its holes" (
+  seed: u64,
+) {
+  var rng = random.new(seed), runs = List<Run>()
+  density = 3 + rng.below(6)
+  for row in -6..6 {
+    for column in -6..6 {
+      if rng.below(10) < density { runs.push(Run { row, west: column, east: column }) }
+    }
+  }
+
+  areas = outline(runs)
+  expect areas.all(
+    area => rings_of(area)
+      .all(ring => ring.first() == ring.last() and Set.of(ring).size == ring.size - 1)
+  )
+  for row in -7..7 {
+    for column in -7..7 {
+      holding = areas.count(
+        area => turns_around(area.outer, row, column) == 1
+          and area.holes.all(hole => turns_around(hole, row, column) == 0)
+      )
+      expect holding == runs.count(run => run.row == row and run.west == column)
     }
   }
 }

@@ -1,6 +1,6 @@
 // What the claims mean by "on a line" and "inside a ring". None of this runs, and it shares nothing
 // with the code that finds squares and areas.
-import ./shapes { Position, Shape }
+import ./shapes { Polygon, Position, Shape }
 
 pub spec fn column_at(longitude: Int) -> Int { min(longitude.floor_div(200_000), 8999) }
 pub spec fn row_at(latitude: Int) -> Int { min(latitude.floor_div(200_000), 4499) }
@@ -63,4 +63,9 @@ pub spec fn reaches(shape: Shape, row: Int, column: Int) -> Bool {
 
 pub spec fn ring_reaches(ring: [Position], row: Int, column: Int) -> Bool {
   line_reaches(ring, row, column) or inside_reaches(ring, row, column)
+}
+
+// A hole goes clockwise, so this is 1 inside an area, and 0 in a hole or outside it.
+pub spec fn area_winding(area: Polygon, at: Position) -> Int {
+  winding(area.outer, at) + area.holes.sum(hole => winding(hole, at))
 }
