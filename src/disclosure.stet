@@ -1,4 +1,5 @@
 // Decides all that leaves the office. The shared file is written from a Disclosure alone.
+import ./geometry
 import ./grid { Run, has_square }
 import ./heritage_map { HeritageMap, Place }
 import ./secrets { Secrets, gives_secret }
@@ -12,6 +13,14 @@ pub type Disclosure { pub readonly places: List<PublicPlace>, pub readonly squar
 pub spec fn is_restricted(places: [Place], row: Int, column: Int) -> Bool {
   any place in places {
     place.level() == :restricted and any shape in place.shapes { grid.covers(shape, row, column) }
+  }
+}
+
+pub spec fn is_covered(place: Place, squares: [Run]) -> Bool {
+  place.level() != :restricted or every shape in place.shapes {
+    every row: Int, column: Int {
+      if geometry.reaches(shape, row, column) { has_square(squares, row, column) }
+    }
   }
 }
 
@@ -48,6 +57,9 @@ pub fn disclose(map: HeritageMap) -> Disclosure {
   claim every row: Int, column: Int {
     has_square(result.squares, row, column) == is_restricted(map.places, row, column)
   }
+
+  // The harm: some part of a restricted place is in a square that planners aren't told of.
+  claim every place in map.places { is_covered(place, result.squares) }
 
   // Their order and grouping show nothing more.
   claim grid.is_merged(result.squares)
@@ -117,6 +129,7 @@ fn restricted_squares(places: [Place]) -> List<Run> {
       == any place in places { has_square(squares_for(place), row, column) }
   }
 
+  claim every place in places { is_covered(place, result) }
   claim grid.is_merged(result)
 
   grid.merge(places.flat_map(place => squares_for(place)))
@@ -128,6 +141,8 @@ fn squares_for(place: Place) -> List<Run> {
       == (place.level() == :restricted
         and any shape in place.shapes { grid.covers(shape, row, column) })
   }
+
+  claim is_covered(place, result)
 
   if place.level() != :restricted { return [] }
   place.shapes.flat_map(shape => grid.cover(shape))

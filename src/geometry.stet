@@ -69,3 +69,18 @@ pub spec fn ring_reaches(ring: [Position], row: Int, column: Int) -> Bool {
 pub spec fn area_winding(area: Polygon, at: Position) -> Int {
   winding(area.outer, at) + area.holes.sum(hole => winding(hole, at))
 }
+
+// Some stretch of the shape spans more than 180 degrees of longitude.
+pub spec fn has_long_stretch(shape: Shape) -> Bool {
+  match shape {
+    :point(_) => false
+    :line(positions) => is_long(positions)
+    :polygon(polygon) => is_long(polygon.outer) or any hole in polygon.holes { is_long(hole) }
+  }
+}
+
+pub spec fn is_long(line: [Position]) -> Bool {
+  any i in 1..line.size {
+    (line[i].longitude - line[i - 1].longitude).abs() > 1_800_000_000
+  }
+}

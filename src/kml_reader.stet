@@ -1,5 +1,6 @@
 // Reads the office's KML map into places and folders.
 import ./element_tree { Element, ElementTree }
+import ./geometry
 import ./heritage_map { Folder, HeritageMap, Label, Place }
 import ./kml_shapes { kml_tag }
 import ./plain_text
@@ -26,6 +27,10 @@ pub fn Refusal.message(self) -> Text {
 }
 
 pub fn read(source: [u8]) -> HeritageMap {
+  claim if succeeds {
+    every place in result.places { stays_on_the_grid(place) }
+  }
+
   if source.starts_with("PK") { fail Refusal.zipped }
   root = ElementTree.parse(source) catch e { fail Refusal.not_xml(e.reason) }
   if kml_tag(root) != "kml" { fail Refusal.not_kml }
@@ -33,6 +38,12 @@ pub fn read(source: [u8]) -> HeritageMap {
   var map = HeritageMap {}
   read_children(edit map, root, "", [])
   map
+}
+
+// No stretch of a restricted shape spans more than half the globe.
+spec fn stays_on_the_grid(place: Place) -> Bool {
+  place.level() != :restricted
+    or every shape in place.shapes { not geometry.has_long_stretch(shape) }
 }
 
 type Role = folder | place | other
@@ -47,6 +58,10 @@ table role(tag: Str) -> Role {
 
 // `enclosing` has the levels of the parent and of all that's around it.
 fn read_children(edit map: HeritageMap, parent: Element, parent_path: Str, enclosing: [Level]) {
+  claim if every place in (old map).places { stays_on_the_grid(place) } {
+    every place in map.places { stays_on_the_grid(place) }
+  }
+
   for element in parent.children {
     match role(kml_tag(element)) {
       :folder => {
@@ -67,6 +82,8 @@ fn read_children(edit map: HeritageMap, parent: Element, parent_path: Str, enclo
 }
 
 fn read_place(element: Element, parent_path: Str, enclosing: [Level]) -> Place {
+  claim if succeeds { stays_on_the_grid(result) }
+
   label = read_label(element, parent_path)
   shapes = kml_shapes.shapes_in(element) catch _ { fail Refusal.bad_coordinates(label.path) }
   own_levels = read_levels(element, label.path)

@@ -4,6 +4,8 @@ part secrecy
 import markup
 import ./areas
 import ./disclosure { Disclosure, PublicPlace }
+import ./geometry { area_winding, column_at, is_in_square, reaches, row_at }
+import ./heritage_map { HeritageMap, Place }
 import ./shapes { Polygon, Position, Shape }
 
 const area_notice = "Consult the Tribal Historic Preservation Office before planning work here."
@@ -35,6 +37,22 @@ pub fn write(disclosure: Disclosure) -> Text {
     </kml>
 
     """
+}
+
+// If any part of a restricted place is in a square, each position in that square is in one of the
+// areas that `write` numbers. Spelling those as KML is only tested.
+pub proof fn restricted_places_lie_in_areas(
+  map: HeritageMap,
+  place: Place,
+  shape: Shape,
+  at: Position,
+) {
+  require map.places.has(place), place.level() == :restricted, place.shapes.has(shape)
+  require reaches(shape, at.latitude.floor_div(200_000), at.longitude.floor_div(200_000))
+
+  claim if disclosure.disclose(map) returns shown and areas.outline(shown.squares) returns written {
+    any area in written { area_winding(area, at) == 1 }
+  }
 }
 
 fn area_placemark(number: Int, area: Polygon) -> Text {

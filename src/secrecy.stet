@@ -2,13 +2,11 @@
 part of kml_writer
 
 import ./grid
-import ./heritage_map { HeritageMap, Label, Place }
+import ./heritage_map { Label }
 import ./secrets { gives_label, gives_secret }
 
-// This restates the grid's definition, and doesn't use the code that finds a square.
 spec fn are_in_one_square(a: Position, b: Position) -> Bool {
-  min(a.longitude.floor_div(200_000), 8999) == min(b.longitude.floor_div(200_000), 8999)
-    and min(a.latitude.floor_div(200_000), 4499) == min(b.latitude.floor_div(200_000), 4499)
+  is_in_square(b, row_at(a.latitude), column_at(a.longitude))
 }
 
 // Each shape is as it was, or is a point that has moved within its square.

@@ -2,6 +2,7 @@
 //
 // Angles are whole numbers of ten-millionths of a degree (about a centimeter), so that the grid's
 // arithmetic is exact.
+import ./geometry
 
 pub const units_per_degree = 10_000_000
 
@@ -79,10 +80,16 @@ pub fn closed_ring(take positions: List<Position>) -> List<Position> {
 
 // A viewer draws a stretch of more than half the globe the short way, across the 180th meridian.
 pub fn Shape.crosses_180th_meridian(self) -> Bool {
-  for line in @lines() {
-    for i in 1..line.size {
-      if (line[i].longitude - line[i - 1].longitude).abs() > 180 * units_per_degree { return true }
-    }
+  claim result == geometry.has_long_stretch(self)
+
+  @lines().any(line => has_long_stretch(line))
+}
+
+fn has_long_stretch(line: [Position]) -> Bool {
+  claim result == geometry.is_long(line)
+
+  for i in 1..line.size {
+    if (line[i].longitude - line[i - 1].longitude).abs() > 180 * units_per_degree { return true }
   }
 
   false
