@@ -114,3 +114,49 @@ test "protected places can be reworded or added unseen, until public text gives 
   expect copy_of(placemark("Cold Spring", "withheld") + museum + site)
     == shared.replace("\n      <description>By the cold spring</description>", "")
 }
+
+// The proofs start after the reader and stop before the KML is spelled, so these two go through
+// both.
+type Near = Int where -1_000_000 <= it <= 1_000_000
+type Corners = List<(Near, Near)> where 3 <= it.size <= 12
+
+fn positions_of(corners: Corners) -> List<Position> {
+  corners.map(((longitude, latitude)) => Position { longitude, latitude })
+}
+
+fn coordinates_of(corners: Corners) -> Text {
+  "<coordinates>{shapes.format_coordinates(positions_of(corners))}</coordinates>"
+}
+
+fn written_shapes(body: Str) -> List<Shape> {
+  kml_reader.read(copy_of(body)).places.flat_map(place => place.shapes)
+}
+
+test "the file has just the areas of a restricted line and polygon" (
+  trail: Corners,
+  outer: Corners,
+  inner: Corners,
+) {
+  boundaries = "<outerBoundaryIs><LinearRing>{coordinates_of(outer)}</LinearRing></outerBoundaryIs>"
+    + "<innerBoundaryIs><LinearRing>{coordinates_of(inner)}</LinearRing></innerBoundaryIs>"
+  both = "<MultiGeometry><LineString>{coordinates_of(trail)}</LineString><Polygon>{boundaries}</Polygon></MultiGeometry>"
+
+  var squares = grid.cover(:line(positions_of(trail)))
+  for corners in [outer, inner] {
+    ring = positions_of(corners)
+    squares += grid.cover(:polygon(Polygon { outer: ring + [ring[0]] }))
+  }
+
+  expect written_shapes(folder("Sites", "restricted", placemark("a", "public", both)))
+    == areas.outline(squares).map(area => Shape.polygon(area))
+}
+
+test "a restricted line around open land is written as an area with a hole" {
+  around = "<LineString><coordinates>0,0 0.05,0 0.05,0.05 0,0.05 0,0</coordinates></LineString>"
+  outer = "<coordinates>0,0 0.06,0 0.06,0.06 0,0.06 0,0</coordinates>"
+  hole = "<coordinates>0.02,0.04 0.04,0.04 0.04,0.02 0.02,0.02 0.02,0.04</coordinates>"
+  expect copy_of(placemark("a", "restricted", around)).contains(
+    "<outerBoundaryIs><LinearRing>{outer}</LinearRing></outerBoundaryIs>"
+      + "<innerBoundaryIs><LinearRing>{hole}</LinearRing></innerBoundaryIs>"
+  )
+}

@@ -1,6 +1,7 @@
 // These tests run the real main on a simulated machine.
 import server/scenarios { CommandResult, check_all_or_nothing, read_file, run_command, write_file }
 import ./samples { description, folder, kml, placemark, point }
+import ./sharing { Level }
 
 fn office_map() -> Text {
   kml(
@@ -108,4 +109,50 @@ test "there's no copy if the review can't be saved" with scenarios {
 
 test "whatever fails, the copy is whole or absent" with scenarios {
   with_tool(() => check_all_or_nothing(share, ignored_files: ["review.txt"]))
+}
+
+// With so few words, names and descriptions often give each other.
+type Word = ash | birch | cedar | dogwood
+type Words = List<Word> where it.size <= 3
+data Site { own: Level?, around: Level?, name: Words, description: Words }
+type Sites = List<Site> where it.size <= 6
+
+fn spelled(words: [Word]) -> Text { words.map(word => word.name).join(" ") }
+
+fn Site.is_public(self) -> Bool { @own == :public and (@around else :public) == :public }
+
+fn Site.kml(self, number: Int) -> Text {
+  body = description(spelled(@description).upper_ascii()) + point("{number},0")
+  place = placemark(spelled(@name), @own?.name else "", body)
+  folder("{number}", @around?.name else "", place)
+}
+
+test "the copy and the review agree with a plain search of the map" (sites: Sites) with scenarios {
+  protected = sites
+    .filter(site => not site.is_public())
+    .flat_map(site => [spelled(site.name), spelled(site.description)])
+  secrets = Set.of(protected.filter(phrase => not phrase.is_empty())).keys()
+
+  var expected = List<Text>(), mention_count = 0, secret_count = 0
+  for site in sites.filter(site => site.is_public()) {
+    for text in [spelled(site.name), spelled(site.description)] {
+      given = secrets.count(phrase => " {text} ".contains(" {phrase} "))
+      expected.push(if given == 0 { text } else { "" })
+      mention_count += min(given, 1)
+      secret_count += given
+    }
+  }
+
+  with_tool(() => {
+    write_file("map.kml", kml(List.filled_by(sites.size, at => sites[at].kml(at)).join("")))
+    is_ready = mention_count == 0 and sites.all(site => site.own is not none)
+    expect run_command(share).exit_code == if is_ready { 0 } else { 3 }
+
+    copied =
+      kml_reader.read(contents("copy.kml")).places.filter(place => place.shapes is [:point(_)])
+    expect copied.flat_map(place => [place.label.name, place.label.description.lower_ascii()])
+      == expected
+    expect contents("review.txt").count("\n- The ") == mention_count
+    expect contents("review.txt").count("\n    has the ") == secret_count
+  })
 }
