@@ -86,8 +86,6 @@ fn outline_group(runs: [Run]) -> Polygon {
   next = successors(walls)
   var is_traced = List.filled(walls.size, false), rings = List<List<Position>>()
   for first in 0..walls.size {
-    invariant is_traced.size == walls.size and has_whole_rings(is_traced, next)
-    invariant every done in 0..first { is_traced[done] }
     invariant every at: Position {
       rings.sum(ring => winding(ring, at)) == traced_turns(walls, is_traced, at)
     }
@@ -143,11 +141,8 @@ fn successors(walls: [Wall]) -> List<Int> {
     every i in 0..j { ending[i] != ending[j] and starting[i] != starting[j] }
   }
 
-  prove every at in 0..walls.size { unsorted[at] == at and ending.has(at) }
-
   var next = List.filled(walls.size, 0)
   for i, at in ending {
-    invariant next.size == walls.size
     invariant every done in 0..i { next[ending[done]] == starting[done] }
 
     next[at] = starting[i]
@@ -175,8 +170,6 @@ fn trace_ring(
 
   var ring = List<Position>(), at = Int(first)
   while not is_traced[at] {
-    invariant 0 <= at < walls.size and is_traced.size == walls.size
-    invariant every i, was in old is_traced { is_traced[i] or not was }
     invariant if at == first {
       has_whole_rings(is_traced, next)
     } else {

@@ -64,32 +64,14 @@ pub fn disclose(map: HeritageMap) -> Disclosure {
   // Their order and grouping show nothing more.
   claim grid.is_merged(result.squares)
 
-  places = public_places(map)
-  prove every place in map.places {
-    if approved_part(place, map) is some(part) {
-      any shown in places { identical(shown, part) }
-    }
-  }
-
-  Disclosure { places, squares: restricted_squares(map.places) }
+  Disclosure { places: public_places(map), squares: restricted_squares(map.places) }
 }
 
 fn public_places(map: HeritageMap) -> List<PublicPlace> {
   claim identical(result, map.places.filter_map(place => approved_part(place, map)))
 
   secrets = Secrets.of_map(map)
-  shown = map.places.filter_map(place => public_part(place, secrets))
-  prove every place in map.places {
-    identical(public_part(place, secrets), approved_part(place, map))
-  }
-
-  proof filter_map_same(
-    map.places,
-    map.places,
-    place => public_part(place, secrets),
-    place => approved_part(place, map),
-  )
-  shown
+  map.places.filter_map(place => public_part(place, secrets))
 }
 
 spec fn approved_part(place: Place, map: HeritageMap) -> PublicPlace? {

@@ -69,9 +69,6 @@ pub fn merge(runs: [Run]) -> List<Run> {
       has_square(merged, row, column) == has_square(sorted[..at], row, column)
     }
 
-    invariant is_merged(merged)
-    invariant every later in sorted[at..] { can_follow(merged, later) }
-
     add_run(edit merged, run)
   }
 
@@ -175,7 +172,6 @@ fn cover_line(positions: [Position]) -> List<Run> {
 
   var runs = positions.map(position => square_of(position))
   for i in 1..positions.size {
-    invariant every position in positions { runs.has(square_of(position)) }
     invariant every done in 1..i {
       every row: Int, column: Int {
         if touches(positions[done - 1], positions[done], row, column) {
@@ -208,11 +204,6 @@ fn add_segment(edit runs: List<Run>, a: Position, b: Position) {
 
   segment = Segment.between(a, b)
   for row in row_of(segment.south.latitude)..row_of(segment.north.latitude) + 1 {
-    invariant every run in old runs { runs.has(run) }
-    invariant every done: Int, column: Int {
-      if done < row and touches(a, b, done, column) { has_square(runs, done, column) }
-    }
-
     runs.push(segment.run_in(row))
   }
 }
@@ -251,7 +242,6 @@ fn cover_inside(ring: [Position]) -> List<Run> {
 
   var crossings = List<Crossing>()
   for i in 1..ring.size {
-    invariant ring.size > 0 or crossings.is_empty()
     invariant every row: Int, column: Int {
       sum_west(crossings, row, column) == northward_at_top(ring[..min(i, ring.size)], row, column)
     }

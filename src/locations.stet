@@ -92,13 +92,7 @@ pub fn Locations.place_at_any(self, positions: [Position]) -> Size? {
     every place in @places { not is_given_away(place, positions) }
   }
 
-  for i, position in positions {
-    invariant every done in positions[..i] {
-      every vertex: Vertex {
-        not (holds(@cells, vertex) and are_near(vertex.position, done))
-      }
-    }
-
+  for position in positions {
     if @vertex_near(position) is some(near) { return near.place }
   }
 

@@ -51,17 +51,6 @@ pub fn Finder.new(phrases: [Text]) -> Finder {
 
   var entries = List<Entry>()
   for index, phrase in phrases {
-    invariant every entry in entries {
-      entry.index < index
-        and known_letters(phrases[entry.index]) == entry.letters
-        and entry.letters.size > 0
-    }
-
-    invariant every done in phrases[..index] {
-      known_letters(done) is some(known)
-        and (known.size == 0 or any entry in entries { entry.letters == known })
-    }
-
     letters = letters_of(phrase)
     if not letters.is_empty() { entries.push(Entry { letters, index }) }
   }
@@ -109,12 +98,6 @@ fn find_in_words(entries: [Entry], all_words: [Text]) -> List<Size> {
 
   var found = Set<Size>()
   for start in 0..all_words.size {
-    invariant every index in found {
-      any entry in entries {
-        entry.index == index and has_stretch(all_words, entry.letters)
-      }
-    }
-
     invariant every entry in entries {
       every done in 0..start {
         if begins_with(all_words[done..], entry.letters) { found.has(entry.index) }
@@ -145,18 +128,6 @@ fn add_phrases_at_start(edit found: Set<Size>, entries: [Entry], all_words: [Tex
   for count, word in all_words {
     invariant matched == all_words[..count].join("").size
     invariant are_those_with(candidates, entries, all_words[..count].join(""))
-    invariant every index in old found { found.has(index) }
-    invariant every index in found {
-      (old found).has(index) or any entry in entries {
-        entry.index == index and begins_with(all_words, entry.letters)
-      }
-    }
-
-    invariant every entry in entries {
-      every done in 1..count + 1 {
-        if all_words[..done].join("") == entry.letters { found.has(entry.index) }
-      }
-    }
 
     spec read = all_words[..count].join("")
     proof joined_grows(all_words, count)

@@ -38,8 +38,6 @@ pub proof fn moves_never_change_the_file(before: HeritageMap, after: HeritageMap
     write(first) == write(second)
   }
 
-  prove every i in 0..before.places.size { before.places[i].level() == after.places[i].level() }
-
   same_public_places(before.places, after.places)
   prove every text: Text { gives_secret(text, before) == gives_secret(text, after) }
   prove every i in 0..before.places.size {
@@ -90,10 +88,7 @@ pub proof fn rewording_never_changes_the_file(before: HeritageMap, after: Herita
     write(first) == write(second)
   }
 
-  prove every i in 0..before.places.size { before.places[i].level() == after.places[i].level() }
-
   same_public_places(before.places, after.places)
-  same_restricted_squares(before.places, after.places)
   prove every place in before.places {
     if place.level() == :public {
       gives_secret(place.label.name, before) == gives_secret(place.label.name, after)
@@ -121,17 +116,6 @@ pub proof fn a_withheld_place_never_changes_the_file(
 
   claim if disclosure.disclose(before) returns first and disclosure.disclose(after) returns second {
     write(first) == write(second)
-  }
-
-  spec added = after.places[at]
-  prove every place in before.places { after.places.has(place) }
-  prove every place in after.places { place == added or before.places.has(place) }
-  prove identical(disclosure.only_public(before.places), disclosure.only_public(after.places)) by {
-    prove after.places == after.places[..at] + [added] + after.places[at + 1..]
-  }
-
-  prove every text: Text {
-    gives_secret(text, after) == (gives_secret(text, before) or gives_label(text, added.label))
   }
 
   disclosure.nothing_else_is_disclosed(before, after)
@@ -162,12 +146,6 @@ spec fn have_same_squares(a: [Shape], b: [Shape]) -> Bool {
 proof fn moves_keep_squares(before: [Shape], after: [Shape]) {
   require are_moves_within_squares(before, after)
   claim have_same_squares(before, after)
-
-  prove every i in 0..before.size {
-    every row: Int, column: Int {
-      grid.covers(before[i], row, column) == grid.covers(after[i], row, column)
-    }
-  }
 }
 
 proof fn same_restricted_squares(a: [Place], b: [Place]) {

@@ -56,9 +56,7 @@ fn Secrets.of(labels: [Label]) -> Secrets {
   claim result.labels == labels
 
   var all = List<Secret>(), texts = List<Text>()
-  for at, label in labels {
-    invariant are_in_step(labels[..at], all, texts)
-
+  for label in labels {
     all.extend([
       Secret { path: label.path, field: :name },
       Secret { path: label.path, field: :description },

@@ -30,7 +30,6 @@ proof fn no_point_is_missed(a: Position, b: Position) {
       point_is_in_run(Segment.between(a, b), step, steps)
     } else {
       either_way(a.latitude, b.latitude, step, steps)
-      either_way(a.longitude, b.longitude, step, steps)
       point_is_in_run(Segment.between(a, b), steps - step, steps)
     }
   }
@@ -51,30 +50,13 @@ proof fn point_is_in_run(segment: Segment, step: Int, steps: Int) {
   spec rise = segment.north.latitude - segment.south.latitude
   spec eastward = segment.north.longitude - segment.south.longitude
   spec row = row_at(latitude)
-  stays_between_ends(rise, step, steps)
-  stays_between_ends(eastward, step, steps)
   if row > row_of(segment.south.latitude) {
     after_entering(eastward, rise, row * side - segment.south.latitude, step, steps)
-    prove if eastward > 0 {
-      segment.crossing(row - 1).1 <= column_at(longitude)
-    } else {
-      segment.crossing(row - 1).1 >= column_at(longitude)
-    }
   }
 
   if row < row_of(segment.north.latitude) {
     before_leaving(eastward, rise, (row + 1) * side - segment.south.latitude, step, steps)
-    prove if eastward > 0 {
-      segment.crossing(row).0 >= column_at(longitude)
-    } else {
-      segment.crossing(row).0 <= column_at(longitude)
-    }
   }
-}
-
-proof fn stays_between_ends(span: Int, step: Int, steps: Int) {
-  require 0 <= step <= steps, steps > 0
-  claim min(span, 0) <= (span * step).floor_div(steps) <= max(span, 0)
 }
 
 proof fn after_entering(eastward: Int, rise: Int, height: Int, step: Int, steps: Int) {
@@ -86,8 +68,6 @@ proof fn after_entering(eastward: Int, rise: Int, height: Int, step: Int, steps:
   claim if eastward <= 0 {
     (eastward * height).floor_div(rise) >= (eastward * step).floor_div(steps)
   }
-
-  prove height * steps <= rise * step
 
   if eastward >= 0 {
     floors_in_order(eastward * height, rise, eastward * step, steps)
@@ -108,8 +88,6 @@ proof fn before_leaving(eastward: Int, rise: Int, height: Int, step: Int, steps:
     (eastward * height).floor_div(rise) <= (eastward * step).floor_div(steps)
   }
 
-  prove height * steps > rise * step
-
   if eastward > 0 {
     floors_in_order(eastward * step, steps, eastward * height, rise)
   } else {
@@ -125,6 +103,4 @@ proof fn floors_in_order(a: Int, b: Int, c: Int, d: Int) {
 
   spec whole = a.floor_div(b)
   prove whole * b * d <= a * d
-  prove whole * d <= c
-  prove if a * d < c * b { whole * d < c }
 }

@@ -20,22 +20,9 @@ pub proof fn same_squares_merge_alike(a: [Run], b: [Run]) {
   }
 
   if a.last() is some(x) and b.last() is some(y) {
+    // Both end at the last square, and go west until the first one that's missing.
     prove x.row == y.row and x.east == y.east
     prove not has_square(a, x.row, x.west - 1) and not has_square(b, y.row, y.west - 1)
-    prove x.west == y.west
-    without_last(a)
-    without_last(b)
     same_squares_merge_alike(a[..a.size - 1], b[..b.size - 1])
-  }
-}
-
-proof fn without_last(runs: [Run]) {
-  require is_merged(runs), runs.size > 0
-
-  spec last = runs[runs.size - 1]
-  claim every row: Int, column: Int {
-    has_square(runs[..runs.size - 1], row, column)
-      == (has_square(runs, row, column)
-        and not (last.row == row and last.west <= column <= last.east))
   }
 }

@@ -65,8 +65,6 @@ proof fn in_another_order(rows: [Int], all: [Int], order: [Int]) {
   claim is_permutation(rows, picked(rows, order))
 
   prove picked(rows, all) == rows
-
-  permutation_map(all, order, at => rows.get(at) else 0)
 }
 
 spec fn has_whole_rings(is_traced: [Bool], next: [Int]) -> Bool {
@@ -125,12 +123,4 @@ proof fn corners_add_a_wall(ring: [Position], a: Position, b: Position, at: Posi
       - quadrant(b.longitude, b.latitude, at)
 
   prove winding(ring + [a, b], at) == winding(ring + [a], at)
-
-  if ring.size > 0 { straight_turn(ring[ring.size - 1], a, at) }
-}
-
-proof fn straight_turn(a: Position, b: Position, at: Position) {
-  require a.longitude == b.longitude
-  claim geometry.turn(a, b, at)
-    == quadrant(b.longitude, b.latitude, at) - quadrant(a.longitude, a.latitude, at)
 }

@@ -60,17 +60,6 @@ proof fn joined_grows(all_words: [Text], count: Int) {
 proof fn between_has_prefix(word: [u8], a: [u8], b: [u8]) {
   claim if word.is_prefix_of(b) { not (b < word) }
   claim if word.is_prefix_of(b) and not (a < word) and a < b { word.is_prefix_of(a) }
-
-  if word.is_prefix_of(b) {
-    less_past(b, word, word.size)
-    n = min(a.size, word.size)
-    if a[..n] != word[..n] {
-      less_before(a, word, n)
-      less_before(a, b, n)
-    } else {
-      less_past(a, word, n)
-    }
-  }
 }
 
 proof fn continuations_are_adjacent(candidates: [Entry], at: Int, word: [u8]) {

@@ -70,12 +70,6 @@ proof fn passes_on_the_side_of_its_run(segment: Segment, at: Position, row: Int,
   spec height = at.latitude - segment.south.latitude
   spec longitude = along(segment.south.longitude, segment.north.longitude, height, rise)
   point_is_in_run(segment, height, rise)
-  prove along(segment.south.latitude, segment.north.latitude, height, rise) == at.latitude
-  prove if segment.run_in(row).east < column {
-    longitude < at.longitude
-  } else {
-    longitude > at.longitude
-  }
 
   prove if longitude < at.longitude { geometry.passes_west_of(segment.south, segment.north, at) }
   prove if longitude > at.longitude {
