@@ -194,7 +194,9 @@ fn words(text: Str) -> List<Text> {
     if kind == :accent { continue }
     if kind != :separator {
       if not continues_word(previous, kind) { found.push("") }
-      found[found.size - 1].push_char(without_stroke(unicode.fold_char(c)))
+      edit word = found[found.size - 1]
+      folded = unicode.fold_char(c)
+      if folded == 'ß' { word.add("ss") } else { word.push_char(without_stroke(folded)) }
     }
 
     previous = kind

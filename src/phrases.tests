@@ -12,6 +12,7 @@ test "a name is found whatever its case, spacing and punctuation" {
   )
   expect is_found("Eagle Rock", text)
   expect is_found("45-KI-123", "site 45ki123")
+  expect is_found("Weißer Fels", "WEISSER FELS")
 }
 
 test "a name is found without its accents and glottal stops" {
@@ -65,4 +66,46 @@ test "a name with a letter in it is found between any two texts" (
   after: Text,
 ) {
   expect is_found("x{rest}", "{before} x{rest} {after}")
+}
+
+// The claims take a text's words as given, so these two try the splitting itself.
+type Letter = u8 where 'a' <= it <= 'z'
+
+table Gap    | text: Str {
+  closed     | ""
+  space      | " "
+  hyphen     | "-"
+  apostrophe | "’"
+  new_line   | ".\n"
+  accent     | "\u{301}"
+}
+
+data Spelling { is_upper: Bool, gap: Gap }
+
+fn Spelling.of(self, letter: Letter) -> Text {
+  plain = "{Char(letter)}"
+  "{if @is_upper { plain.upper_ascii() } else { plain }}{@gap.text}"
+}
+
+test "any spelling of a name is found by any other" (
+  first: Letter,
+  rest: List<(Letter, Spelling, Spelling)>,
+) {
+  name = rest.map(((letter, spelling, _)) => spelling.of(letter)).join("")
+  written = rest.map(((letter, _, spelling)) => spelling.of(letter)).join("")
+  expect is_found("{Char(first)}{name}", "Past {Char(first)}{written} and on")
+}
+
+test "a name is found in capitals, whatever its letters" {
+  for code in 0x41..0x2c80 {
+    letter = Char.of(u32(code)) else continue
+    name = "a{letter}a"
+
+    // Greek's iota subscript is ignored like any accent, though in capitals it's a letter.
+    is_subscript = unicode.nfkd(name).contains("\u{345}")
+    expect is_found(
+      name,
+      unicode.upper(if is_subscript { unicode.nfkd(name).replace("\u{345}", "") } else { name }),
+    )
+  }
 }
