@@ -1,5 +1,6 @@
+import ./heritage_map
 import ./kml_reader
-import ./samples { description, kml, placemark, point }
+import ./samples { description, kml, placemark, point, sharing_field }
 
 fn shared_text(name: Str, html: Str) -> List<(Text, Text)> {
   public = placemark(name, "public", description(html) + point("1,2"))
@@ -29,4 +30,37 @@ test "a protected name is left out though it's written with tags or escapes" {
   public = placemark(name, "public", description(html) + point("1,2"))
   map = kml_reader.read(kml(public + placemark(secret, "withheld")))
   expect disclose(map).places.map(place => place.name + place.description) == [""]
+}
+
+// The claims take a text's words as given. So this spells each character of a name in any way that
+// a viewer or a browser would show as that character.
+type Encoding = plain | bold | numbered | percent
+type Character = u8 where it is 'A'..='Z' | 'a'..='z' | '0'..='9' | ' '
+type Encoded = List<(Character, Encoding, Encoding)>
+
+fn Encoding.of(self, c: Char) -> Text {
+  match self {
+    :plain => "{c}"
+    :bold => "<b>{c}</b>"
+    :numbered => "&#{Int(c)};"
+    :percent => "{c}".bytes.map(byte => "%{Int(byte).hex(2)}").join("")
+  }
+}
+
+fn element(field: heritage_map.Field, text: Str) -> Text {
+  "<{field.name}><![CDATA[{text}]]></{field.name}>"
+}
+
+test "no encoding of a protected text is copied, however the protected one is encoded" (
+  first: (Encoding, Encoding),
+  rest: Encoded,
+  protected_field: heritage_map.Field,
+  public_field: heritage_map.Field,
+) {
+  secret = first.0.of('É') + rest.map(((c, encoding, _)) => encoding.of(Char(c))).join("")
+  written = first.1.of('É') + rest.map(((c, _, encoding)) => encoding.of(Char(c))).join("")
+  public = element(public_field, "Past {written} and on") + sharing_field("public") + point("1,2")
+  body = "<Placemark>{element(protected_field, secret)}</Placemark><Placemark>{public}</Placemark>"
+  expect disclose(kml_reader.read(kml(body))).places.map(place => place.name + place.description)
+    == [""]
 }
