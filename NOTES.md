@@ -39,6 +39,8 @@
   CDATA, as mapping programs write it.
 - A name is all the text in its element, even inside markup. Tags that are escaped or in CDATA are
   part of the name, since KML's names aren't HTML.
+- Each text is searched for, and searched, both as it's written and without its tags and escapes.
+  So a protected "Cairn <north>" takes out public text that has just "cairn".
 - The name and description of a restricted or withheld folder, or of any folder in one, are searched
   for too. Those of a folder with no level aren't.
 - The search matches whole words. A protected place with a common name, such as "Spring", takes out

@@ -1,10 +1,12 @@
-// Finds phrases in text, however they're spelled as to case, accents, spaces and punctuation.
+// Finds phrases in text, however they're spelled as to case, accents, spaces and punctuation, and
+// in any of their readings.
 //
 // A phrase is found where some whole words of the text, run together, have just its letters and
 // digits. So "45-KI-123" is found in "45KI123", but "Ash" isn't found in "Washington".
 part proofs/phrases
 
 import unicode
+import ./plain_text
 
 type Entry { letters: List<u8>, index: Size }
 
@@ -14,28 +16,39 @@ pub type Finder { entries: List<Entry>, pub readonly phrases: ProofOnly<List<Tex
   claim is_ascending(@entries)
   claim every entry in @entries {
     entry.index < @phrases.size
-      and known_letters(@phrases[entry.index]) == entry.letters
+      and known_spellings(@phrases[entry.index]) is some(spellings)
+      and spellings.has(entry.letters)
       and entry.letters.size > 0
   }
   claim every phrase in @phrases {
-    known_letters(phrase) is some(letters)
-      and (letters.size == 0 or any entry in @entries { entry.letters == letters })
+    known_spellings(phrase) is some(spellings) and has_all(@entries, spellings)
   }
+
+spec fn has_all(entries: [Entry], spellings: [List<u8>]) -> Bool {
+  every letters in spellings {
+    letters.size == 0 or any entry in entries { entry.letters == letters }
+  }
+}
 
 // What the search has to find, said without its index.
 pub spec fn gives(text: Str, phrase: Str) -> Bool {
   opaque
-  known_words(text) is some(all_words)
-    and known_letters(phrase) is some(letters)
-    and letters.size > 0
-    and has_stretch(all_words, letters)
+  known_wordings(text) is some(wordings)
+    and known_spellings(phrase) is some(spellings)
+    and any all_words in wordings {
+      any letters in spellings { letters.size > 0 and has_stretch(all_words, letters) }
+    }
 }
 
-pub spec fn are_spelled_alike(a: Str, b: Str) -> Bool { known_letters(a) == known_letters(b) }
+pub spec fn are_spelled_alike(a: Str, b: Str) -> Bool {
+  known_spellings(a) is some(first)
+    and known_spellings(b) is some(second)
+    and any letters in first { letters.size > 0 and second.has(letters) }
+}
 
 // To a proof, these are none if the call runs out of memory, so the claims always have a value.
-fn known_words(text: Str) -> List<Text>? { words(text) }
-fn known_letters(phrase: Str) -> List<u8>? { letters_of(phrase) }
+fn known_wordings(text: Str) -> List<List<Text>>? { wordings_of(text) }
+fn known_spellings(phrase: Str) -> List<List<u8>>? { spellings_of(phrase) }
 
 spec fn has_stretch(all_words: [Text], letters: [u8]) -> Bool {
   any start in 0..all_words.size { begins_with(all_words[start..], letters) }
@@ -51,11 +64,27 @@ pub fn Finder.new(phrases: [Text]) -> Finder {
 
   var entries = List<Entry>()
   for index, phrase in phrases {
-    letters = letters_of(phrase)
-    if not letters.is_empty() { entries.push(Entry { letters, index }) }
+    invariant every done in phrases[..index] {
+      known_spellings(done) is some(spellings) and has_all(entries, spellings)
+    }
+
+    add_entries(edit entries, spellings_of(phrase), index)
   }
 
   Finder { entries: sorted_without_repeats(entries), phrases: proof_only(phrases) }
+}
+
+fn add_entries(edit entries: List<Entry>, spellings: [List<u8>], index: Size) {
+  claim has_all(entries, spellings)
+  claim every entry in old entries { entries.has(entry) }
+  claim every entry in entries {
+    (old entries).has(entry)
+      or (entry.index == index and entry.letters.size > 0 and spellings.has(entry.letters))
+  }
+
+  for letters in spellings {
+    if not letters.is_empty() { entries.push(Entry { letters, index }) }
+  }
 }
 
 fn sorted_without_repeats(take entries: List<Entry>) -> List<Entry> {
@@ -81,7 +110,34 @@ pub fn Finder.find(self, text: Str) -> List<Size> {
     }
   }
 
-  find_in_words(@entries, words(text))
+  prove every phrase in @phrases {
+    if gives(text, phrase) {
+      any entry in @entries { stands_for(entry, @phrases, phrase, text) }
+    }
+  } by {
+    a_given_phrase_has_an_entry(self, phrase, text)
+  }
+
+  find_in_wordings(@entries, wordings_of(text))
+}
+
+fn find_in_wordings(entries: [Entry], wordings: [List<Text>]) -> List<Size> {
+  proved require is_ascending(entries)
+  claim every index in result {
+    any entry in entries {
+      entry.index == index and any all_words in wordings { has_stretch(all_words, entry.letters) }
+    }
+  }
+
+  claim every entry in entries {
+    every all_words in wordings {
+      if has_stretch(all_words, entry.letters) { result.has(entry.index) }
+    }
+  }
+
+  var found = Set<Size>()
+  for all_words in wordings { found.extend(find_in_words(entries, all_words)) }
+  found.keys()
 }
 
 fn find_in_words(entries: [Entry], all_words: [Text]) -> List<Size> {
@@ -151,7 +207,15 @@ fn continuing_with(candidates: [Entry], at: Size, word: [u8]) -> [Entry] {
   rest[..rest.partition_point(entry => entry.letters[at..].starts_with(word))]
 }
 
-fn letters_of(phrase: Str) -> List<u8> { words(phrase).join("").into_bytes() }
+// The words of each reading of the text.
+fn wordings_of(text: Str) -> List<List<Text>> {
+  plain_text.readings(text).map(reading => words(reading))
+}
+
+// The letters and digits of each reading of the phrase.
+fn spellings_of(phrase: Str) -> List<List<u8>> {
+  wordings_of(phrase).map(all_words => all_words.join("").into_bytes())
+}
 
 type Kind = upper | lower | digit | caseless | accent | separator
 

@@ -24,6 +24,11 @@ test "a name is found without its accents and glottal stops" {
   expect is_found("ᓄᓇᕗᑦ", "ᓄᓇᕗᑦᒥ")
 }
 
+test "what only looks like a tag or an escape is still read as it's written" {
+  expect is_found("<Eagle Rock>", "Past Eagle Rock")
+  expect is_found("Eagle Rock", each("Past <Eagle Rock>", "100%Eagle Rock", "5% of Eagle%20Rock%"))
+}
+
 test "part of a word or of a name isn't a match" {
   expect not is_found("Ash", each("Washington", "Ashford", "cash"))
   expect not is_found("Site 1", "Site 12")

@@ -1,5 +1,6 @@
 // A KML description is HTML, whose links, pictures and comments can point at protected places. So
 // only its words are ever kept.
+import codec
 import html
 import unicode
 import html/appearance
@@ -42,3 +43,26 @@ table holds_code(tag: Str) -> Bool {
 }
 
 pub fn one_line(text: Str) -> Text { unicode.words(text).join(" ") }
+
+// Plain text may still have tags in it, or escapes such as &#39; and %20, and people read through
+// those. But it may only look that way, as "<north side>" does, so the text is searched as it's
+// written too.
+pub fn readings(text: Str) -> List<Text> {
+  if not text.has('<') and not text.has('&') and not text.has('%') { return [text] }
+  [text, without_percent_escapes(from_html(text))]
+}
+
+// Unlike `percent_decode`, this allows for a % that doesn't begin an escape.
+fn without_percent_escapes(text: Str) -> Text {
+  parts = text.split('%').list()
+  var bytes = copy parts[0].bytes
+  for part in parts[1..] {
+    if part.size >= 2 and codec.from_hex(part.bytes[..2]) is some(escaped) {
+      bytes += escaped + part.bytes[2..]
+    } else {
+      bytes.extend("%{part}")
+    }
+  }
+
+  bytes.utf8_lossy()
+}

@@ -99,3 +99,22 @@ proof fn only_the_first_is_whole(candidates: [Entry], read: [u8]) {
   require is_ascending_from(candidates, read.size)
   claim every i in 1..candidates.size { candidates[i].letters.size > read.size }
 }
+
+spec fn stands_for(entry: Entry, phrases: [Text], phrase: Str, text: Str) -> Bool {
+  phrases.get(entry.index) is some(own)
+    and are_spelled_alike(own, phrase)
+    and known_wordings(text) is some(wordings)
+    and any all_words in wordings { has_stretch(all_words, entry.letters) }
+}
+
+proof fn a_given_phrase_has_an_entry(finder: Finder, phrase: Text, text: Str) {
+  require finder.phrases.has(phrase), gives(text, phrase)
+  claim any entry in finder.entries { stands_for(entry, finder.phrases, phrase, text) }
+
+  if known_spellings(phrase) is some(spellings) {
+    prove has_all(finder.entries, spellings)
+    prove every entry in finder.entries {
+      if spellings.has(entry.letters) { are_spelled_alike(finder.phrases[entry.index], phrase) }
+    }
+  }
+}
