@@ -19,6 +19,12 @@ test "so is a public name, while other text stays" {
   expect shared_text("Eagle Creek", "A rock garden") == [("Eagle Creek", "A rock garden")]
 }
 
+fn copied_text(secret: Str, name: Str, html: Str) -> List<Text> {
+  public = placemark(name, "public", description(html) + point("1,2"))
+  map = kml_reader.read(kml(public + placemark(secret, "withheld")))
+  disclose(map).places.map(place => place.name + place.description)
+}
+
 test "a protected name is left out though it's written with tags or escapes" {
   (secret, name, html) = each(
     ("<![CDATA[<b>Eagle Rock</b>]]>", "", "Near Eagle Rock"),
@@ -27,9 +33,19 @@ test "a protected name is left out though it's written with tags or escapes" {
     ("Eagle Rock", "", "See https://example.org/sites/Eagle%20Rock.pdf"),
     ("Eagle Rock", "", "Near Eagle&amp;nbsp;Rock"),
   )
-  public = placemark(name, "public", description(html) + point("1,2"))
-  map = kml_reader.read(kml(public + placemark(secret, "withheld")))
-  expect disclose(map).places.map(place => place.name + place.description) == [""]
+  expect copied_text(secret, name, html) == [""]
+}
+
+test "a protected name is left out where only markup parts it from its neighbors" {
+  (secret, name, html) = each(
+    ("Eagle Rock", "", `<span style="display:block">Eagle Rock</span><span>open daily</span>`),
+    ("Eagle Rock", "", `near<img src="pin.png">eagle rock`),
+    ("Eagle Rock", "path to<br/>eagle rock", ""),
+    ("45KI123", "", "See 45KI123<sup>1</sup>"),
+    ("45KI123", "", "See 45KI123¹"),
+    ("Eagle Rock", "EAGLE ROCK™", ""),
+  )
+  expect copied_text(secret, name, html) == [""]
 }
 
 // The claims take a text's words as given. So this spells each character of a name in any way that
