@@ -80,3 +80,30 @@ test "no encoding of a protected text is copied, however the protected one is en
   expect disclose(kml_reader.read(kml(body))).places.map(place => place.name + place.description)
     == [""]
 }
+
+// A style sheet can set any element apart, so only bold and the like are known to leave no gap.
+test "no element that's set apart runs a protected name into the words around it" (
+  letters: List<Letter>,
+  is_in_name: Bool,
+) {
+  (tag, attributes) = each(
+    ("x{letters.map(letter => "{Char(letter)}").join("")}x", ""),
+    ("span", ""),
+    ("a", ""),
+    ("sup", ""),
+    ("q", ""),
+    ("b", ` style="float:left"`),
+    ("i", ` class="icon"`),
+  )
+  (open, close) = ("<{tag}{attributes}>", "</{tag}>")
+  html = each("by{open}site 12{close}3", "{open}by{close}site 12{open}3{close}")
+  copied = if is_in_name {
+    copied_text("Site 12", each(html, "<![CDATA[{html}]]>"), "")
+  } else {
+    copied_text("Site 12", "", html)
+  }
+
+  expect copied == [""]
+}
+
+type Letter = u8 where 'a' <= it <= 'z'

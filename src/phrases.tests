@@ -101,6 +101,16 @@ test "any spelling of a name is found by any other" (
   expect is_found("{Char(first)}{name}", "Past {Char(first)}{written} and on")
 }
 
+test "no footnote mark or symbol hides the name that it touches" {
+  for code in 0x80..0x3400 {
+    mark = Char.of(u32(code)) else continue
+    if unicode.category(mark) is :other_number | :other_symbol | :currency_symbol
+        | :modifier_letter {
+      for name in ["rock", "ROCK", "123"] { expect is_found(name, "{mark}{name}{mark}") }
+    }
+  }
+}
+
 test "a name is found in capitals, whatever its letters" {
   for code in 0x41..0x2c80 {
     letter = Char.of(u32(code)) else continue
