@@ -37,6 +37,8 @@
 - Public coordinates are rounded down to seven decimal places, about a centimeter.
 - Words that a description hides with an inline style are dropped, if its HTML is escaped or in
   CDATA, as mapping programs write it.
+- A tag between two letters, or two digits, becomes a space, unless it's just bold, italic or the
+  like. So a name is still found before a footnote, but `k<sup>w</sup>` is copied as "k w".
 - A name is all the text in its element, even inside markup. Tags that are escaped or in CDATA are
   part of the name, since KML's names aren't HTML.
 - Each text is searched for, and searched, both as it's written and without its tags and escapes.

@@ -14,7 +14,7 @@ def convert(element, depth):
     return Element(
         namespace=namespace.removeprefix("{"),
         tag=tag,
-        name_attribute=element.get("name", ""),
+        attributes=list(element.attrib.items()),
         text=element.text or "",
         tail=element.tail or "",
         children=[convert(child, depth + 1) for child in element],

@@ -3,7 +3,7 @@ test "elements come with their namespaces and text, and without comments" {
   child = Element {
     namespace: "urn:x",
     tag: "b",
-    name_attribute: "n",
+    attributes: [("name", "n")],
     text: "<",
     tail: "two",
     children: [],

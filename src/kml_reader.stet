@@ -3,7 +3,7 @@ import ./element_tree { Element, ElementTree }
 import ./geometry
 import ./heritage_map { Folder, HeritageMap, Label, Place }
 import ./kml_shapes { kml_tag }
-import ./plain_text
+import ./plain_text { Prose }
 import ./sharing { Level }
 
 pub type Refusal =
@@ -110,7 +110,20 @@ fn read_label(element: Element, parent_path: Str) -> Label {
 
 // All the text, at any depth, since the search would miss a name that was only partly read.
 fn inner_text(element: Element) -> Text {
-  element.text + element.children.map(child => inner_text(child) + child.tail).join("")
+  var prose = Prose()
+  add_inner_text(edit prose, element)
+  prose.text
+}
+
+fn add_inner_text(edit prose: Prose, element: Element) {
+  prose.add(element.text)
+  for child in element.children {
+    is_apart = plain_text.may_stand_apart(child.tag, child.attributes)
+    if is_apart { prose.end_word() }
+    add_inner_text(edit prose, child)
+    if is_apart { prose.end_word() }
+    prose.add(child.tail)
+  }
 }
 
 // Some programs write a description's HTML as elements, without escaping it.
@@ -140,7 +153,7 @@ fn read_levels(feature: Element, path: Str) -> List<Level> {
 // KML has three ways to write a field: <Data name="sharing"><value>, <SimpleData name="sharing">
 // inside <SchemaData>, and an element of one's own, such as <office:sharing>.
 fn sharing_values(element: Element) -> List<Text> {
-  if not is_sharing(element.name_attribute) and not is_sharing(element.tag) {
+  if not is_sharing(element.attribute("name") else "") and not is_sharing(element.tag) {
     return element.children.flat_map(child => sharing_values(child))
   }
 

@@ -251,9 +251,22 @@ table without_stroke(c: Char) -> Char {
   else                     => c
 }
 
+// NFKD turns a mark such as ¹ or ™ into plain characters, which would join the word before it.
+fn with_marks_apart(text: Str) -> Text {
+  var spaced = ""
+  for c in text.chars {
+    match unicode.category(c) {
+      :other_number | :other_symbol | :currency_symbol | :modifier_letter => spaced.add(" {c} ")
+      else => spaced.push_char(c)
+    }
+  }
+
+  spaced
+}
+
 fn words(text: Str) -> List<Text> {
   var found = List<Text>(), previous = Kind.separator
-  for c in unicode.nfkd(text).chars {
+  for c in unicode.nfkd(with_marks_apart(text)).chars {
     kind = kind_of(c)
     if kind == :accent { continue }
     if kind != :separator {

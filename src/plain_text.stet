@@ -8,24 +8,65 @@ import html/appearance
 // Returns the words that a reader sees, with a line for each line, paragraph or table cell.
 pub fn from_html(source: Str) -> Text {
   // Text is skipped while any of the elements in `unseen` is open. They all have the same tag.
-  var text = "", unseen = List<Text>()
+  var prose = Prose(), unseen = List<Text>()
+
+  // An end tag has no attributes, so it ends a word if any start tag of its name has.
+  var apart = Set<Text>()
   for token in html.tokenizer(source) {
     match token {
       :start(tag) => {
         is_skipped = if unseen.last() is some(name) { name == tag.name } else { is_unseen(tag) }
         if is_skipped { unseen.push(tag.name) }
-        if appearance.separates_words(tag.name) { text.push('\n') }
+        if appearance.separates_words(tag.name) { prose.add("\n") }
+        if may_stand_apart(tag.name, tag.attributes) {
+          apart.add(tag.name)
+          prose.end_word()
+        }
       }
       :end(name) => {
         if unseen.last() == name { _ = unseen.pop() }
-        if appearance.separates_words(name) { text.push('\n') }
+        if appearance.separates_words(name) { prose.add("\n") }
+        if apart.has(name) { prose.end_word() }
       }
-      :text(words) => if unseen.is_empty() { text.add(words) }
+      :text(words) => if unseen.is_empty() { prose.add(words) }
       :comment(_) => {}
     }
   }
 
-  text.lines().map(line => one_line(line)).filter(line => not line.is_empty()).join("\n")
+  prose.text.lines().map(line => one_line(line)).filter(line => not line.is_empty()).join("\n")
+}
+
+// The search misses a name that's run into the next word, but not one with a space too many. So an
+// element counts as apart from its neighbors unless it can only change how their letters look.
+pub fn may_stand_apart(tag: Str, attributes: [(Text, Text)]) -> Bool {
+  is_lettering = tag is "b" | "strong" | "i" | "em" | "u" | "s" | "font"
+  not is_lettering or attributes.any(((name, _)) => name is "style" | "class" | "id")
+}
+
+// Text that's put together from the pieces between tags.
+pub type Prose { pub readonly text: Text = "", is_word_ended: Bool = false }
+
+pub fn Prose.new() -> Prose { Prose {} }
+
+pub fn Prose.end_word(edit self) { @is_word_ended = true }
+
+pub fn Prose.add(edit self, piece: Str) {
+  if piece.is_empty() { return }
+  if @is_word_ended and would_join(@text, piece) { @text.push(' ') }
+  @text.add(piece)
+  @is_word_ended = false
+}
+
+// The search parts a digit from a letter by itself, so "19<sup>th</sup>" needs no space.
+fn would_join(before: Str, after: Str) -> Bool {
+  last = before.last_bytes(4).chars.last() else return false
+  first = after.chars.first() else return false
+  (unicode.is_digit(last) and unicode.is_digit(first))
+    or (is_letter_or_accent(last) and is_letter_or_accent(first))
+}
+
+fn is_letter_or_accent(c: Char) -> Bool {
+  unicode.is_letter(c) or unicode.category(c) is :nonspacing_mark | :spacing_mark | :enclosing_mark
 }
 
 // Staff can't have approved words that their own viewer hides from them.

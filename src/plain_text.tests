@@ -8,6 +8,12 @@ test "lines, paragraphs and cells stay apart" {
   expect from_html("<table><tr><td>Owner</td><td>Tribe</td></tr></table>") == "Owner\nTribe"
 }
 
+test "a space is only added where an element might part two letters or two digits" {
+  expect from_html(`<a href="x">Hours</a><span>daily</span>, 9<sup>1</sup>`) == "Hours daily, 9 1"
+  expect from_html(`<font color="red">O</font>pen<b>s</b> the 19<sup>th</sup>`) == "Opens the 19th"
+  expect from_html("Tse\u{301}<span>tah</span>") == "Tse\u{301} tah"
+}
+
 test "links, pictures, comments and code leave nothing behind" {
   hidden = each(
     `<a href="#burial;flyto"></a>`,
