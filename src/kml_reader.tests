@@ -20,6 +20,15 @@ test "a description's HTML needn't be escaped" {
   expect read(kml(place)).places[0].label.description == "A tall rock\nSteep"
 }
 
+fn words_of(description_element: Str) -> Text {
+  read(kml(placemark("a", "public", description_element))).places[0].label.description
+}
+
+test "hidden words are dropped from HTML that isn't escaped" {
+  hidden = each(`<div style="display:none">graves behind</div>`, `<p hidden="">graves behind</p>`)
+  expect words_of("<description>Museum{hidden}</description>") == "Museum"
+}
+
 test "a folder's level reaches all the way in, and not to what follows it" {
   inner = folder("inner", "public", placemark("a", "public") + placemark("b", ""))
   expect levels(folder("outer", "restricted", inner) + placemark("c", "public"))
