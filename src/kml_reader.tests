@@ -29,6 +29,37 @@ test "hidden words are dropped from HTML that isn't escaped" {
   expect words_of("<description>Museum{hidden}</description>") == "Museum"
 }
 
+table Markup | tag: Str | attributes: Str {
+  bold       | "b"      | ""
+  floated    | "b"      | ` style="float: left"`
+  classed    | "i"      | ` class="icon"`
+  link       | "a"      | ` href="graves.html" title="&quot;&gt;graves"`
+  paragraph  | "p"      | ""
+  hidden     | "p"      | ` hidden=""`
+  not_shown  | "div"    | ` style='font-family: "A>B"; display: none'`
+  invisible  | "SPAN"   | ` STYLE="visibility: hidden"`
+}
+
+type Piece = word(u8) | open(Markup) | close
+type Pieces = List<Piece> where it.size <= 190
+
+test "a description reads the same as elements as it does in CDATA" (pieces: Pieces) {
+  var html = "", open = List<Markup>()
+  for piece in pieces {
+    match piece {
+      :word(number) => html.add("{number}")
+      :open(markup) => {
+        html.add("<{markup.tag}{markup.attributes}>")
+        open.push(markup)
+      }
+      :close => if open.pop() is some(markup) { html.add("</{markup.tag}>") }
+    }
+  }
+
+  html += open.reversed().map(markup => "</{markup.tag}>").join("")
+  expect words_of("<description>{html}</description>") == words_of(description(html))
+}
+
 test "a folder's level reaches all the way in, and not to what follows it" {
   inner = folder("inner", "public", placemark("a", "public") + placemark("b", ""))
   expect levels(folder("outer", "restricted", inner) + placemark("c", "public"))
