@@ -35,8 +35,7 @@
   polygon's holes are filled, and so is an inner ring that lies outside it.
 - Squares that share a side are one area. Areas are numbered from south to north.
 - Public coordinates are rounded down to seven decimal places, about a centimeter.
-- Words that a description hides with an inline style are dropped, if its HTML is escaped or in
-  CDATA, as mapping programs write it.
+- Words that a description hides with `hidden`, or an inline `display` or `visibility`, are dropped.
 - A tag between two letters, or two digits, becomes a space, unless it's just bold, italic or the
   like. So a name is still found before a footnote, but `k<sup>w</sup>` is copied as "k w".
 - A name is all the text in its element, even inside markup. Tags that are escaped or in CDATA are

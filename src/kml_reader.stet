@@ -1,4 +1,6 @@
 // Reads the office's KML map into places and folders.
+import html
+import html/editing
 import ./element_tree { Element, ElementTree }
 import ./geometry
 import ./heritage_map { Folder, HeritageMap, Label, Place }
@@ -130,7 +132,9 @@ fn add_inner_text(edit prose: Prose, element: Element) {
 fn inner_html(element: Element) -> Text {
   var source = element.text
   for child in element.children {
-    source.add("<{child.tag}>{inner_html(child)}</{child.tag}>{child.tail}")
+    attributes = child.attributes.filter(((name, _)) => plain_text.sets_appearance(name))
+    start_tag = editing.written(html.Tag { name: child.tag, attributes })
+    source.add("{start_tag}{inner_html(child)}</{child.tag}>{child.tail}")
   }
 
   source

@@ -40,7 +40,11 @@ pub fn from_html(source: Str) -> Text {
 // element counts as apart from its neighbors unless it can only change how their letters look.
 pub fn may_stand_apart(tag: Str, attributes: [(Text, Text)]) -> Bool {
   is_lettering = tag is "b" | "strong" | "i" | "em" | "u" | "s" | "font"
-  not is_lettering or attributes.any(((name, _)) => name is "style" | "class" | "id")
+  not is_lettering or attributes.any(((name, _)) => sets_appearance(name))
+}
+
+pub fn sets_appearance(attribute: Str) -> Bool {
+  attribute.lower_ascii() is "style" | "class" | "id" | "hidden"
 }
 
 // Text that's put together from the pieces between tags.
