@@ -16,6 +16,16 @@ test "a protected place's coordinates are found as people write them" {
   expect place_given_by(text) == 1
 }
 
+test "so are those in a table of fields, with an accuracy or in a link" {
+  text = each(
+    "LAT\n46.253789\nELEV\n812.4\nLON\n-120.511234",
+    "46.253789 (±3.5 m), -120.511234",
+    "https://example.org/?q=46.253789N%20120.511234W",
+    "46.253789...120.511234",
+  )
+  expect place_given_by(text) == 1
+}
+
 test "other numbers aren't, and nor are a public place's coordinates" {
   text = each(
     "46.2540, -120.5112",
