@@ -36,6 +36,30 @@ test "other numbers aren't, and nor are a public place's coordinates" {
   expect place_given_by(text) is none
 }
 
+// The claims take a text's positions as given.
+type Numbers = List<(u16, u8)> where it.size <= 10
+
+test "any position is found in a text, in either order and among other numbers" (
+  at: Position,
+  before: Numbers,
+  between: Numbers,
+  after: Numbers,
+) {
+  gap = each(", ", "\nfield\n", "%20", "&#32;", "...")
+  (first, second) = each((at.latitude, at.longitude), (at.longitude, at.latitude))
+  numbers =
+    spelled(before) + [degrees(first)] + spelled(between) + [degrees(second)] + spelled(after)
+  expect positions_in(numbers.join(gap)).has(at)
+}
+
+fn spelled(numbers: Numbers) -> List<Text> {
+  numbers.map(((whole, fraction)) => "{whole}.{fraction}")
+}
+
+type Degrees = Decimal(7)
+
+fn degrees(angle: Int) -> Text { Degrees.units(angle).text() }
+
 type Nudge = Int where -2 * tolerance <= it <= 2 * tolerance
 
 test "a position is found if it's near, whatever cell it's in" (
