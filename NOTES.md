@@ -50,5 +50,6 @@
 - A public place is at a protected location if one of its points or corners is within 0.0001° (about
   10 m) of one of that place's. If a shape or a text gives several locations, the review names one
   of them.
+- Coordinates in text are two numbers with decimal points, and at most ten more such between them.
 - Only the user who ran the command can read the review. Both output files are replaced if they
   exist.

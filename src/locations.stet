@@ -4,6 +4,7 @@
 // restricted point is.
 import unicode
 import ./heritage_map { Place }
+import ./plain_text
 import ./shapes { Latitude, Longitude, Position, units_per_degree }
 
 // About 10 m, which allows for coordinates that were cut to four decimal places.
@@ -133,17 +134,18 @@ fn are_near(a: Position, b: Position) -> Bool {
   (a.longitude - b.longitude).abs() <= tolerance and (a.latitude - b.latitude).abs() <= tolerance
 }
 
-// Returns each position that two decimal numbers in a row might mean. People write either one
-// first, and often write W or S in place of a minus sign.
+// A table may have an elevation or an accuracy between its coordinates. Pairing every number with
+// every other would take too long on a list of thousands.
+const max_numbers_between = 10
+
+// Returns each position that two nearby decimal numbers might mean.
 pub fn positions_in(text: Str) -> List<Position> {
-  angles = decimal_numbers(text)
   var positions = List<Position>()
-  for i in 1..angles.size {
-    for (x, y) in [(angles[i - 1], angles[i]), (angles[i], angles[i - 1])] {
-      for (east, north) in [(x, y), (-x, y), (x, -y), (-x, -y)] {
-        if Longitude.of(east) is some(longitude) and Latitude.of(north) is some(latitude) {
-          positions.push(Position { longitude, latitude })
-        }
+  for reading in plain_text.readings(text) {
+    angles = decimal_numbers(reading)
+    for i, angle in angles {
+      for earlier in angles[..i].last_items(max_numbers_between + 1) {
+        add_positions(edit positions, earlier, angle)
       }
     }
   }
@@ -151,9 +153,20 @@ pub fn positions_in(text: Str) -> List<Position> {
   positions
 }
 
+// People write either one first, and often write W or S in place of a minus sign.
+fn add_positions(edit positions: List<Position>, first: Int, second: Int) {
+  for (x, y) in [(first, second), (second, first)] {
+    for (east, north) in [(x, y), (-x, y), (x, -y), (-x, -y)] {
+      if Longitude.of(east) is some(longitude) and Latitude.of(north) is some(latitude) {
+        positions.push(Position { longitude, latitude })
+      }
+    }
+  }
+}
+
 fn decimal_numbers(text: Str) -> List<Int> {
   unicode
-    .split_where(text, c => c is not '0'..='9' | '.')
+    .split_where(text.replace("..", " "), c => c is not '0'..='9' | '.')
     .map(run => run.trim_chars("."))
     .filter(run => run.has('.'))
     .filter_map(run => shapes.parse_angle(run))
