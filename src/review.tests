@@ -124,3 +124,10 @@ test "a place that's left out for having no shape is listed, unless it's withhel
   expect review.finding_count() == 2
   expect review.report().ends_with("shared.\n\n- Brochure\n- Sketch\n")
 }
+
+test "a restricted place that's withheld for being in a pasted map is listed" {
+  pasted = kml(folder("Sites", "", placemark("Eagle Rock", "restricted", point("1,2"))))
+  review = review_of("<Document><name>Office</name>{pasted}</Document>")
+  expect review.finding_count() == 1
+  expect review.report().ends_with("- Office / Sites / Eagle Rock\n")
+}
