@@ -131,3 +131,39 @@ test "a restricted place that's withheld for being in a pasted map is listed" {
   expect review.finding_count() == 1
   expect review.report().ends_with("- Office / Sites / Eagle Rock\n")
 }
+
+type Wrapper = folder(Level?) | other(Tag) | placemark
+type Wrappers = List<Wrapper> where it.size <= 20
+
+table Tag   | text: Str {
+  kml       | "kml"
+  update    | "Update"
+  lowercase | "folder"
+  tour      | "Playlist"
+}
+
+fn Wrapper.around(self, body: Str) -> Text {
+  match self {
+    :folder(level) => folder("Sites", level?.name else "", body)
+    :other(tag) => "<{tag.text}>{body}</{tag.text}>"
+    :placemark => placemark("Museum", "public", point("3,4") + body)
+  }
+}
+
+// The claims start from the levels as they were read, so this starts from those that staff wrote.
+test "wherever a place is, it's only withheld unlisted if staff said so" (
+  own: Level?,
+  wrappers: Wrappers,
+) {
+  var body = placemark("Eagle Rock", own?.name else "", point("1,2"))
+  for wrapper in wrappers { body = wrapper.around(body) }
+
+  map = kml_reader.read(kml(body))
+  place = map.places.last() else panic("the innermost place is read last")
+  is_listed = Review.of(map).report().contains("Eagle Rock\n")
+  if place.level() != :withheld {
+    expect not is_listed
+  } else {
+    expect is_listed or own == :withheld or wrappers.has(:folder(:withheld))
+  }
+}
