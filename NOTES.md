@@ -27,7 +27,8 @@
   other word refuses the whole map, since ignoring it on a folder could expose what's inside.
 - Coordinates that can't be read refuse the map, even in a withheld place. So do a KMZ, XML that's
   nested more than 200 deep, and a restricted shape that crosses the 180th meridian.
-- A place that's inside anything but folders and documents, such as a tour's update, is withheld.
+- A place that's inside anything but folders and documents, such as a tour's update or a pasted
+  `<kml>` element, is withheld.
 - A GPS track counts as a line, and a 3D model as a point. An overlay, a network link or a tour
   counts as a place with no shape, except that a photo overlay's point is its shape.
 - The grid starts at 0°, 0°. A point on a grid line is in the square to its north or east.

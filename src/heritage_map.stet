@@ -28,6 +28,7 @@ pub data Place {
   own_levels: List<Level>,
   enclosing_levels: List<Level> = [],
   shapes: List<Shape>,
+  is_misplaced: Bool = false,  // it's in something other than folders, which withholds it
 }
 
 pub fn Place.level(self) -> Level {

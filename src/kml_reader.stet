@@ -38,7 +38,7 @@ pub fn read(source: [u8]) -> HeritageMap {
   if kml_tag(root) != "kml" { fail Refusal.not_kml }
 
   var map = HeritageMap {}
-  read_children(edit map, root, "", [])
+  read_children(edit map, root, "", [], is_misplaced: false)
   map
 }
 
@@ -59,7 +59,13 @@ table role(tag: Str) -> Role {
 }
 
 // `enclosing` has the levels of the parent and of all that's around it.
-fn read_children(edit map: HeritageMap, parent: Element, parent_path: Str, enclosing: [Level]) {
+fn read_children(
+  edit map: HeritageMap,
+  parent: Element,
+  parent_path: Str,
+  enclosing: [Level],
+  is_misplaced: Bool,
+) {
   claim if every place in (old map).places { stays_on_the_grid(place) } {
     every place in map.places { stays_on_the_grid(place) }
   }
@@ -70,26 +76,26 @@ fn read_children(edit map: HeritageMap, parent: Element, parent_path: Str, enclo
         label = read_label(element, parent_path)
         levels = enclosing + read_levels(element, label.path)
         map.folders.push(Folder { label, levels })
-        read_children(edit map, element, label.path, levels)
+        read_children(edit map, element, label.path, levels, is_misplaced)
       }
       :place => {
-        map.places.push(read_place(element, parent_path, enclosing))
-        read_children(edit map, element, parent_path, [:withheld])
+        map.places.push(read_place(element, parent_path, enclosing, is_misplaced))
+        read_children(edit map, element, parent_path, [:withheld], is_misplaced: true)
       }
 
       // A place in anything but a folder, such as a tour's update, isn't on the map that staff see.
-      :other => read_children(edit map, element, parent_path, [:withheld])
+      :other => read_children(edit map, element, parent_path, [:withheld], is_misplaced: true)
     }
   }
 }
 
-fn read_place(element: Element, parent_path: Str, enclosing: [Level]) -> Place {
+fn read_place(element: Element, parent_path: Str, enclosing: [Level], is_misplaced: Bool) -> Place {
   claim if succeeds { stays_on_the_grid(result) }
 
   label = read_label(element, parent_path)
   shapes = kml_shapes.shapes_in(element) catch _ { fail Refusal.bad_coordinates(label.path) }
   own_levels = read_levels(element, label.path)
-  place = Place { label, own_levels, enclosing_levels: enclosing, shapes }
+  place = Place { label, own_levels, enclosing_levels: enclosing, shapes, is_misplaced }
 
   // The grid doesn't wrap, so such a shape's squares would go the long way around and miss it.
   if place.level() == :restricted and place.shapes.any(shape => shape.crosses_180th_meridian()) {

@@ -19,6 +19,7 @@ pub type Review {
   mentions: List<Mention>,
   without_level: List<Text>,
   without_shape: List<Text>,
+  misplaced: List<Text>,
 }
 
 pub fn Review.of(map: HeritageMap) -> Review {
@@ -66,6 +67,14 @@ pub fn Review.of(map: HeritageMap) -> Review {
     }
   }
 
+  claim every place in map.places {
+    if place.is_misplaced
+        and not place.own_levels.is_empty()
+        and not place.own_levels.has(:withheld) {
+      result.misplaced.has(place.label.path)
+    }
+  }
+
   Review {
     levels: map.places.map(place => place.level()),
     giveaways: find_giveaways(map.places),
@@ -77,6 +86,13 @@ pub fn Review.of(map: HeritageMap) -> Review {
     }),
     without_shape: map.places.filter_map(
       place => if place.level() != :withheld and place.shapes.is_empty() {
+        place.label.path
+      } else {
+        none
+      }
+    ),
+    misplaced: map.places.filter_map(
+      place => if place.is_misplaced and sharing.level_of_place(place.own_levels, []) != :withheld {
         place.label.path
       } else {
         none
@@ -199,9 +215,10 @@ pub fn Review.finding_count(self) -> Int {
     == (@giveaways.is_empty()
       and @mentions.is_empty()
       and @without_level.is_empty()
-      and @without_shape.is_empty())
+      and @without_shape.is_empty()
+      and @misplaced.is_empty())
 
-  @giveaways.size + @mentions.size + @without_level.size + @without_shape.size
+  @giveaways.size + @mentions.size + @without_level.size + @without_shape.size + @misplaced.size
 }
 
 // This has no names in it, so it's safe to show on a screen or keep in a log.
@@ -229,6 +246,7 @@ fn Review.lines(self) -> List<Text> {
 
   claim every path in @without_level { result.has("- {path}") }
   claim every path in @without_shape { result.has("- {path}") }
+  claim every path in @misplaced { result.has("- {path}") }
 
   var lines: List<Text> = [
     "PRIVATE: this review names protected places. Don't send it with the copy.",
@@ -254,6 +272,11 @@ fn Review.lines(self) -> List<Text> {
     "Places with no shape",
     "These are public or restricted, but were left out. Only points, lines and polygons are shared.",
     @without_shape.map(path => "- {path}"),
+  )
+  lines += section(
+    "Places that are inside something other than a folder",
+    "These were withheld, so planners get no area for them. Move each into a folder of the map.",
+    @misplaced.map(path => "- {path}"),
   )
   lines
 }

@@ -23,6 +23,7 @@ spec fn is_unseen_move(before: Place, after: Place) -> Bool {
   before.label == after.label
     and before.own_levels == after.own_levels
     and before.enclosing_levels == after.enclosing_levels
+    and before.is_misplaced == after.is_misplaced
     and match before.level() {
       :public => before.shapes == after.shapes
       :restricted => are_moves_within_squares(before.shapes, after.shapes)
