@@ -156,3 +156,21 @@ test "the copy and the review agree with a plain search of the map" (sites: Site
     expect contents("review.txt").count("\n    has the ") == secret_count
   })
 }
+
+test "a restricted place isn't shared with part of its shape missing" with scenarios {
+  ring = "<LinearRing><coordinates>5,5 5.1,5 5,5.1</coordinates></LinearRing>"
+  unread = each(
+    "<MultiPolygon><Polygon><outerBoundaryIs>{ring}</outerBoundaryIs></Polygon></MultiPolygon>",
+    "<Polygon>{ring}</Polygon>",
+    "<Polygon><innerBoundaryIs>{ring}</innerBoundaryIs></Polygon>",
+    "<LineString><coordinates>1,2</coordinates><coordinates>5,5 6,6</coordinates></LineString>",
+    "<LineString><coordinates>1,2 <br/> 5,5</coordinates></LineString>",
+  )
+  with_tool(() => {
+    shapes = "<MultiGeometry>{point("1,2")}{unread}</MultiGeometry>"
+    write_file("map.kml", kml(placemark("a", "restricted", shapes)))
+    problem = `"a" has coordinates that aren't in a proper point, line or polygon; redraw it`
+    expect run_command(share)
+      == CommandResult { exit_code: 1, stderr: "heritage-map: nothing was written: {problem}\n" }
+  })
+}
