@@ -186,3 +186,33 @@ test "in any tree of folders, each place gets the strictest level around it" (st
 
   expect levels(body + open.reversed().map(element => element.0).join("")) == expected
 }
+
+table ShapeTag | text: Str {
+  group        | "MultiGeometry"
+  unknown      | "MultiPolygon"
+  point        | "Point"
+  line         | "LineString"
+  ring         | "LinearRing"
+  polygon      | "Polygon"
+  outer        | "outerBoundaryIs"
+  inner        | "innerBoundaryIs"
+  track        | "Track"
+}
+
+type ShapeTags = List<ShapeTag> where it.size <= 5
+
+// The proof that every part of a restricted place gets an area starts from the shapes as read.
+test "however its shapes are nested, a restricted place has all its positions or is refused" (
+  tags: ShapeTags,
+) {
+  var shape = each(
+    "<coordinates>5,6</coordinates>",
+    "<coordinates>1,2</coordinates><coordinates>5,6</coordinates>",
+    "<coord>5 6 0</coord>",
+  )
+  for tag in tags { shape = "<{tag.text}>{shape}</{tag.text}>" }
+
+  map = read(kml(placemark("a", "restricted", point("1,2") + shape))) catch _ { return }
+  expect map.places[0].vertices()
+    .any(at => at.longitude == 50_000_000 and at.latitude == 60_000_000)
+}
