@@ -26,7 +26,8 @@
 - A level's case doesn't matter, a blank one is no level, and of several the strictest wins. Any
   other word refuses the whole map, since ignoring it on a folder could expose what's inside.
 - Coordinates that can't be read refuse the map, even in a withheld place. So do a KMZ, XML that's
-  nested more than 200 deep, and a restricted shape that crosses the 180th meridian.
+  nested more than 200 deep, a restricted shape that crosses the 180th meridian, and a restricted
+  place with coordinates that are in none of its shapes, unless it has no shape at all.
 - A place that's inside anything but folders and documents, such as a tour's update or a pasted
   `<kml>` element, is withheld.
 - A GPS track counts as a line, and a 3D model as a point. An overlay, a network link or a tour

@@ -14,6 +14,7 @@ pub type Refusal =
   | not_kml
   | unknown_level(path: Text, level: Text)
   | bad_coordinates(path: Text)
+  | stray_coordinates(path: Text)
   | crosses_meridian(path: Text)
 
 pub fn Refusal.message(self) -> Text {
@@ -24,6 +25,8 @@ pub fn Refusal.message(self) -> Text {
     :unknown_level(path, level) =>
       "\"{path}\" has the sharing level \"{level}\"; use public, restricted or withheld"
     :bad_coordinates(path) => "\"{path}\" has coordinates that aren't a longitude and a latitude"
+    :stray_coordinates(path) =>
+      "\"{path}\" has coordinates that aren't in a proper point, line or polygon; redraw it"
     :crosses_meridian(path) => "\"{path}\" crosses the 180th meridian; split it in two there"
   }
 }
@@ -96,6 +99,13 @@ fn read_place(element: Element, parent_path: Str, enclosing: [Level], is_misplac
   shapes = kml_shapes.shapes_in(element) catch _ { fail Refusal.bad_coordinates(label.path) }
   own_levels = read_levels(element, label.path)
   place = Place { label, own_levels, enclosing_levels: enclosing, shapes, is_misplaced }
+
+  // The review lists a place with no shape, but part of one would go missing unnoticed.
+  if place.level() == :restricted
+      and not place.shapes.is_empty()
+      and kml_shapes.has_stray_coordinates(element, place.vertices()) {
+    fail Refusal.stray_coordinates(place.label.path)
+  }
 
   // The grid doesn't wrap, so such a shape's squares would go the long way around and miss it.
   if place.level() == :restricted and place.shapes.any(shape => shape.crosses_180th_meridian()) {

@@ -212,7 +212,23 @@ test "however its shapes are nested, a restricted place has all its positions or
   )
   for tag in tags { shape = "<{tag.text}>{shape}</{tag.text}>" }
 
-  map = read(kml(placemark("a", "restricted", point("1,2") + shape))) catch _ { return }
+  map = read(kml(placemark("a", "restricted", point("1,2") + shape))) catch :stray_coordinates(_) {
+    return
+  }
+
   expect map.places[0].vertices()
     .any(at => at.longitude == 50_000_000 and at.latitude == 60_000_000)
+}
+
+test "proper shapes aren't refused, and nor are coordinates that belong to no shape of the place" {
+  elsewhere = "<coordinates>5,6</coordinates>"
+  other = each(
+    "<Track><coord>3 4 0</coord><coord/><coord>5 6 0</coord></Track><Point><coordinates/></Point>",
+    "<ExtendedData>{elsewhere}</ExtendedData><description>{elsewhere}</description>",
+    placemark("b", "", point("5,6")),
+  )
+  expect levels(placemark("a", "restricted", point("1,2") + other))[0] == :restricted
+
+  overlay = "{sharing_field("restricted")}<LatLonQuad>{elsewhere}</LatLonQuad>"
+  expect levels("<GroundOverlay>{overlay}</GroundOverlay>") == [:restricted]
 }

@@ -43,6 +43,22 @@ pub fn shapes_in(parent: Element) -> List<Shape> {
   found
 }
 
+// Whether the place has coordinates, at any depth, that `shapes_in` passed over.
+pub fn has_stray_coordinates(place: Element, read: [Position]) -> Bool {
+  has_other_positions(place, Set.of(read))
+}
+
+fn has_other_positions(parent: Element, read: Set<Position>) -> Bool {
+  parent.children.any(element => match kml_tag(element) {
+    "description" | "ExtendedData" | "Placemark" => false
+    "coordinates" => not element.children.is_empty()
+      or not (shapes.parse_coordinates(element.text) is some(all) and all.all(at => read.has(at)))
+    "gx:coord" | "coord" => not element.text.is_blank()
+      and not (shapes.parse_position(element.text.words().list()) is some(at) and read.has(at))
+    else => has_other_positions(element, read)
+  })
+}
+
 fn add_line(edit found: List<Shape>, take positions: List<Position>) {
   match positions {
     [] => {}
