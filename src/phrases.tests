@@ -18,6 +18,7 @@ test "a name is found whatever its case, spacing and punctuation" {
 test "a name is found without its accents and glottal stops" {
   expect is_found("Tsé Bitʼaʼí", each("Tse Bitai", "TSE\u{301} BIT'A’I"))
   expect is_found("Łeezh", "leezh")
+  expect is_found("SȾÁUTW̱", "Stautw")
   expect is_found("Kɨɬ Nʉmø", "Kil Numo")
   expect is_found("sdukʷalbixʷ", "Sdukwalbixw")
   expect is_found("ʔalʔal", "the 'al'al")
