@@ -244,11 +244,30 @@ table continues_word(previous: Kind, next: Kind) -> Bool {
 
 // Unicode doesn't count a stroke as an accent, but people leave it off in the same way.
 table without_stroke(c: Char) -> Char {
-  'ł' or 'ɫ' or 'ɬ' or 'ƚ' => 'l'
-  'ɨ' or 'ı'               => 'i'
-  'ø'                      => 'o'
-  'ʉ'                      => 'u'
-  else                     => c
+  'ⱥ'                                    => 'a'
+  'ƀ'                                    => 'b'
+  'ȼ' or 'ꞓ'                             => 'c'
+  'đ'                                    => 'd'
+  'ɇ' or 'ꬳ'                             => 'e'
+  'ꞙ'                                    => 'f'
+  'ǥ' or 'ꞡ'                             => 'g'
+  'ħ'                                    => 'h'
+  'ı' or 'ɨ'                             => 'i'
+  'ɉ'                                    => 'j'
+  'ꝁ' or 'ꝃ' or 'ꞣ'                      => 'k'
+  'ł' or 'ƚ' or 'ɫ' or 'ɬ' or 'ⱡ' or 'ꝉ' => 'l'
+  'ꞥ'                                    => 'n'
+  'ø' or 'ɵ'                             => 'o'
+  'ᵽ'                                    => 'p'
+  'ꝙ'                                    => 'q'
+  'ɍ' or 'ꞧ'                             => 'r'
+  'ꞩ'                                    => 's'
+  'ŧ' or 'ⱦ'                             => 't'
+  'ʉ' or 'ꞹ'                             => 'u'
+  'ꝟ'                                    => 'v'
+  'ɏ'                                    => 'y'
+  'ƶ'                                    => 'z'
+  else                                   => c
 }
 
 // NFKD turns a mark such as ¹ or ™ into plain characters, which would join the word before it.
