@@ -1,10 +1,14 @@
 """The Python side of element_tree.stet."""
+import gc
 from xml.etree import ElementTree
 
 from stet import Element, Malformed
 
 # Far deeper than any map, and shallow enough for Python's stack.
 MAX_DEPTH = 200
+
+# Trees have no cycles, and looking for them takes half of the time on a large map.
+gc.disable()
 
 
 def convert(element, depth):
