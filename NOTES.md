@@ -11,6 +11,23 @@
 3. **How large is a grid square?** The spec doesn't say. It's 0.02 degrees, about 2.2 km by 1.6 km
    at 45° north. The office should settle this before it sends its first copy, since copies on
    different grids can be laid over each other to narrow a place down.
+4. **Should the search go beyond whole protected names?** "Near Eagle Rock" is copied, with nothing
+   in the review, if the withheld place is "Eagle Rock (45KI123)", or is "Feature 1" in a folder
+   "Eagle Rock" that has no level. Matching parts of names, or such folders, would also take out
+   much harmless text.
+5. **What else should count as giving away a location?** The review says nothing of a public point
+   inside a protected polygon, a public line that passes over a protected point between two
+   corners, or coordinates in three decimals, with decimal commas or in minutes and seconds. Where
+   one shape or text gives several locations, it names only one until that's mended. Whatever it
+   finds stays in the copy, since taking it out would make the copy depend on a restricted point.
+6. **Should a folder's field that's nearly a level refuse the map?** One that's named "sharing
+   level", or isn't in `ExtendedData`, is ignored, so the folder's public places are copied.
+7. **Should a description that may hide words be left out?** Words that are hidden by a style sheet,
+   a `<template>`, or their color, size or opacity become visible in the copy. They're searched like
+   any others, but staff may never have seen them.
+8. **Should a long restricted line follow the globe?** Google Earth draws it that way, but its
+   squares follow a straight line in degrees. At 46° north the two are 120 m apart on an east-west
+   stretch of 77 km, and 2 km apart on one of 300 km. More points on the line close the gap.
 
 ## Rules that must always hold
 1. A place that we haven't given a sharing level is withheld.
