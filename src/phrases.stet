@@ -183,6 +183,8 @@ fn add_phrases_at_start(edit found: Set<Size>, entries: [Entry], all_words: [Tex
   var candidates = entries, matched = 0
   for count, word in all_words {
     invariant matched == all_words[..count].join("").size
+
+    // No entry that the words so far could begin has been dropped.
     invariant are_those_with(candidates, entries, all_words[..count].join(""))
 
     spec read = all_words[..count].join("")

@@ -110,11 +110,4 @@ spec fn stands_for(entry: Entry, phrases: [Text], phrase: Str, text: Str) -> Boo
 proof fn a_given_phrase_has_an_entry(finder: Finder, phrase: Text, text: Str) {
   require finder.phrases.has(phrase), gives(text, phrase)
   claim any entry in finder.entries { stands_for(entry, finder.phrases, phrase, text) }
-
-  if known_spellings(phrase) is some(spellings) {
-    prove has_all(finder.entries, spellings)
-    prove every entry in finder.entries {
-      if spellings.has(entry.letters) { are_spelled_alike(finder.phrases[entry.index], phrase) }
-    }
-  }
 }
