@@ -174,3 +174,44 @@ test "a restricted place isn't shared with part of its shape missing" with scena
       == CommandResult { exit_code: 1, stderr: "heritage-map: nothing was written: {problem}\n" }
   })
 }
+
+test "a folder's sharing field that isn't read as its level refuses the map" with scenarios {
+  (name, field) = each(
+    (
+      "Sharing level",
+      `<ExtendedData><Data name="Sharing level"><value>withheld</value></Data></ExtendedData>`,
+    ),
+    ("sharing", `<Data name="sharing"><value>withheld</value></Data>`),
+  )
+  with_tool(() => {
+    graves = folder("Graves", "", field + placemark("Marker", "public", point("-120.3,46.37")))
+    write_file("map.kml", kml("<Document><name>Map</name>{graves}</Document>"))
+    problem = "\"Map / Graves\" has a field \"{name}\" that isn't read as its level; "
+      + "a level must be named \"sharing\" and be a value in ExtendedData"
+    expect run_command(share)
+      == CommandResult { exit_code: 1, stderr: "heritage-map: nothing was written: {problem}\n" }
+    expect read_file("copy.kml") is none and read_file("review.txt") is none
+  })
+}
+
+test "a GIS export's columns, and a place's other fields, don't refuse it" with scenarios {
+  map = """
+    <Document><name>Map</name>
+    <Schema name="sites" id="sites">
+      <SimpleField name="sharing" type="string"/><SimpleField name="sharing_notes" type="string"/>
+    </Schema>
+    <Folder><name>Visitors</name><Placemark><name>Museum</name>
+      <ExtendedData><SchemaData schemaUrl="#sites">
+        <SimpleData name="sharing">public</SimpleData>
+        <SimpleData name="sharing_notes">agreed in May</SimpleData>
+      </SchemaData></ExtendedData>
+      {point("-120.3,46.37")}
+    </Placemark></Folder></Document>
+    """
+  with_tool(() => {
+    write_file("map.kml", kml(map))
+    expect run_command(share) == CommandResult {
+      stdout: "Places: 1 public, 0 restricted, 0 withheld. Nothing to review.\n",
+    }
+  })
+}
