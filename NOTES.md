@@ -20,12 +20,10 @@
    corners, or coordinates in three decimals, with decimal commas or in minutes and seconds. Where
    one shape or text gives several locations, it names only one until that's mended. Whatever it
    finds stays in the copy, since taking it out would make the copy depend on a restricted point.
-6. **Should a folder's field that's nearly a level refuse the map?** One that's named "sharing
-   level", or isn't in `ExtendedData`, is ignored, so the folder's public places are copied.
-7. **Should a description that may hide words be left out?** Words that are hidden by a style sheet,
+6. **Should a description that may hide words be left out?** Words that are hidden by a style sheet,
    a `<template>`, or their color, size or opacity become visible in the copy. They're searched like
    any others, but staff may never have seen them.
-8. **Should a long restricted line follow the globe?** Google Earth draws it that way, but its
+7. **Should a long restricted line follow the globe?** Google Earth draws it that way, but its
    squares follow a straight line in degrees. At 46° north the two are 120 m apart on an east-west
    stretch of 77 km, and 2 km apart on one of 300 km. More points on the line close the gap.
 
@@ -38,10 +36,14 @@
 5. Every part of a restricted place lies in an area where planners are told to consult us.
 6. If public text gives a protected name, our review tells us, and the name isn't in the copy.
 7. We never get a new copy without its private review, and our own map is never overwritten.
+8. A folder's field with "sharing" in its name is never silently ignored.
 
 ## Other rules
 - A level's case doesn't matter, a blank one is no level, and of several the strictest wins. Any
   other word refuses the whole map, since ignoring it on a folder could expose what's inside.
+- A folder's field is named by its `name` attribute or its own tag, and not by its `displayName`. A
+  blank `sharing` field with other attributes than `name` and `id` counts as unread, since its level
+  may be in one. A `Schema`'s columns and a description's HTML aren't fields.
 - Coordinates that can't be read refuse the map, even in a withheld place. So do a KMZ, XML that's
   nested more than 200 deep, a restricted shape that crosses the 180th meridian, and a restricted
   place with coordinates that are in none of its shapes, unless it has no shape at all.

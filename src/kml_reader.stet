@@ -13,6 +13,7 @@ pub type Refusal =
   | not_xml(reason: Text)
   | not_kml
   | unknown_level(path: Text, level: Text)
+  | unread_field(path: Text, field: Text)
   | bad_coordinates(path: Text)
   | stray_coordinates(path: Text)
   | crosses_meridian(path: Text)
@@ -24,6 +25,9 @@ pub fn Refusal.message(self) -> Text {
     :not_kml => "this isn't a KML map"
     :unknown_level(path, level) =>
       "\"{path}\" has the sharing level \"{level}\"; use public, restricted or withheld"
+    :unread_field(path, field) =>
+      "\"{path}\" has a field \"{field}\" that isn't read as its level; "
+        + "a level must be named \"sharing\" and be a value in ExtendedData"
     :bad_coordinates(path) => "\"{path}\" has coordinates that aren't a longitude and a latitude"
     :stray_coordinates(path) =>
       "\"{path}\" has coordinates that aren't in a proper point, line or polygon; redraw it"
@@ -77,6 +81,7 @@ fn read_children(
     match role(kml_tag(element)) {
       :folder => {
         label = read_label(element, parent_path)
+        refuse_unread_fields(element, label.path, :folder)
         levels = enclosing + read_levels(element, label.path)
         map.folders.push(Folder { label, levels })
         read_children(edit map, element, label.path, levels, is_misplaced)
@@ -173,7 +178,7 @@ fn read_levels(feature: Element, path: Str) -> List<Level> {
 // KML has three ways to write a field: <Data name="sharing"><value>, <SimpleData name="sharing">
 // inside <SchemaData>, and an element of one's own, such as <office:sharing>.
 fn sharing_values(element: Element) -> List<Text> {
-  if not is_sharing(element.attribute("name") else "") and not is_sharing(element.tag) {
+  if not is_level_field(element) {
     return element.children.flat_map(child => sharing_values(child))
   }
 
@@ -186,4 +191,45 @@ fn sharing_values(element: Element) -> List<Text> {
   values
 }
 
-fn is_sharing(field_name: Str) -> Bool { field_name.trim().equals_no_case_ascii("sharing") }
+fn field_names(element: Element) -> [Str; 2] { [element.attribute("name") else "", element.tag] }
+
+fn is_level_field(element: Element) -> Bool {
+  field_names(element).any(name => name.trim().equals_no_case_ascii("sharing"))
+}
+
+// Where an element is in a folder. A schema's columns and a description's HTML have names too, but
+// they aren't data fields.
+type Within = folder | extended_data | schema_or_html | other
+
+table Within.after(self, tag: Str) -> Within {
+  :folder | "ExtendedData"            => :extended_data
+  _       | "Schema" or "description" => :schema_or_html
+  :folder | _                         => :other
+  _       | _                         => self
+}
+
+// Staff may have meant such a field as the folder's level, and ignoring it could expose what's in
+// the folder. A place needs no such care, since it's withheld if no level is read.
+fn refuse_unread_fields(parent: Element, path: Str, parent_within: Within) {
+  for element in parent.children {
+    tag = kml_tag(element)
+    if role(tag) != :other { continue }
+    within = parent_within.after(tag)
+    is_field = within != :schema_or_html or element.tag is "Data" | "SimpleData"
+    if is_field
+        and field_names(element).first_where(name => name.lower_ascii().contains("sharing"))
+          is some(name)
+        and not (within == :extended_data and is_read_as_level(element)) {
+      fail Refusal.unread_field(path, name)
+    }
+
+    refuse_unread_fields(element, path, within)
+  }
+}
+
+// A blank field is no level, but <Data name="sharing" value="withheld"/> only looks blank.
+fn is_read_as_level(field: Element) -> Bool {
+  is_level_field(field)
+    and (sharing_values(field).any(value => not value.is_blank())
+      or field.attributes.all(((name, _)) => name is "name" | "id"))
+}
