@@ -215,3 +215,49 @@ test "a GIS export's columns, and a place's other fields, don't refuse it" with 
     }
   })
 }
+
+fn site(name: Str, level: Str, more: Str = "") -> Text {
+  placemark(name, level, more + point("-120.511,46.253"))
+}
+
+fn public_place(name: Str, told: Str) -> Text {
+  placemark(name, "public", description(told) + point("-120.3,46.37"))
+}
+
+fn expect_review(places: [Text], summary: Str) {
+  write_file("map.kml", kml(places.join("")))
+  expect run_command(share) == CommandResult { exit_code: 3, stdout: "Places: {summary}\n" }
+}
+
+fn copied_descriptions() -> List<Text> {
+  kml_reader.read(contents("copy.kml")).places
+    .filter(place => place.shapes is [:point(_)])
+    .map(place => place.label.description)
+}
+
+test "text that gives a piece of a protected name is left out" with scenarios {
+  places = [
+    site("Eagle Rock (45KI123)", "restricted"),
+    public_place("Overlook", "Near Eagle Rock"),
+    public_place("Kiosk", "See 45-KI-123"),
+    public_place("Bench", "An eagle nests here"),
+  ]
+  with_tool(() => {
+    expect_review(places, "3 public, 1 restricted, 0 withheld. 2 items to review.")
+    expect copied_descriptions() == ["", "", "An eagle nests here"]
+    expect contents("review.txt").count("has the name of Eagle Rock (45KI123)\n") == 2
+  })
+}
+
+test "a short piece of a name isn't searched for, and a description isn't cut" with scenarios {
+  places = [
+    site("45KI124 - Heron Spring, north", "withheld", description("Fishing camp, visited yearly")),
+    public_place("Overlook", "Looks to heron spring"),
+    public_place("Kiosk", "Park on the north side"),
+    public_place("Museum", "Has a model of a fishing camp"),
+  ]
+  with_tool(() => {
+    expect_review(places, "3 public, 0 restricted, 1 withheld. 1 item to review.")
+    expect copied_descriptions() == ["", "Park on the north side", "Has a model of a fishing camp"]
+  })
+}
