@@ -47,3 +47,75 @@ test "a name is secret in full, even if it has markup in it" {
   expect found(placemark(name, "withheld"), "Past Eagle Rock")
     == [Secret { path: "Eagle Rock", field: :name }]
 }
+
+table Cut | text: Str {
+  round   | "("
+  rounded | ")"
+  square  | " ["
+  squared | "] "
+  comma   | ","
+  colon   | ": "
+  hyphen  | " - "
+  en_dash | " – "
+  em_dash | "\u{a0}—\n"
+  escaped | "&amp;#44;"
+  in_link | "%20-%20"
+}
+
+// Each of these is one letter or digit, with what may follow it in a piece.
+table Unit | text: Str              | plain: Str {
+  letter   | "k"                    | "k"
+  digit    | "4"                    | "4"
+  accented | "é"                    | "e"
+  combined | "x\u{323}\u{30c}"      | "x"
+  stroked  | "Ł"                    | "l"
+  syllabic | "ᓄ"                    | "ᓄ"
+  hangul   | "한"                   | "한"
+  spaced   | "a "                   | "a"
+  hyphened | "b-"                   | "b"
+  dashed   | "c— "                  | "c"
+  stopped  | "d.;/"                 | "d"
+  bold     | "&lt;b&gt;o&lt;/b&gt;" | "o"
+}
+
+type Piece = List<Unit> where 1 <= it.size <= 9
+type OtherPieces = List<(Cut, Piece)> where it.size <= 3
+
+fn written(piece: Piece) -> Text { piece.map(unit => unit.text).join("") }
+fn typed(piece: Piece) -> Text { piece.map(unit => unit.plain).join("") }
+
+// The claims take a name's pieces as given, so this puts a name together from pieces.
+test "a piece of any protected name is found, once, just if it has six letters and digits" (
+  first: Piece,
+  rest: OtherPieces,
+  is_folder: Bool,
+) {
+  name = written(first) + rest.map(((cut, piece)) => cut.text + written(piece)).join("")
+  body = if is_folder { folder(name, "restricted", "") } else { placemark(name, "withheld") }
+  pieces = [first] + rest.map(((_, piece)) => piece)
+  searched = pieces.filter(piece => piece.size >= 6).map(piece => typed(piece))
+    + [pieces.map(piece => typed(piece)).join("")]
+  for piece in pieces {
+    text = "by {typed(piece)} and on"
+    if searched.has(typed(piece)) {
+      expect found(body, text).map(secret => secret.field) == [:name]
+    } else {
+      expect found(body, text).is_empty()
+    }
+  }
+
+  expect found(body, searched.join(" and ")).size == 1
+}
+
+test "a dash without a space on each side doesn't cut a name" {
+  name = "Eagle Rock{each("-", " -", "– ", "—", " -- ")}Heron Spring"
+  expect found(placemark(name, "withheld"), "Eagle Rock and Heron Spring").is_empty()
+}
+
+test "a piece doesn't take the place of a name or a description that's given whole" {
+  body = placemark("Eagle Rock (45KI123)", "withheld")
+    + placemark("Eagle Rock", "withheld")
+    + placemark("Cairn", "withheld", description("45KI123"))
+  expect found(body, "Eagle Rock is 45KI123")
+    == [Secret { path: "Eagle Rock", field: :name }, Secret { path: "Cairn", field: :description }]
+}
