@@ -11,19 +11,15 @@
 3. **How large is a grid square?** The spec doesn't say. It's 0.02 degrees, about 2.2 km by 1.6 km
    at 45° north. The office should settle this before it sends its first copy, since copies on
    different grids can be laid over each other to narrow a place down.
-4. **Should the search go beyond whole protected names?** "Near Eagle Rock" is copied, with nothing
-   in the review, if the withheld place is "Eagle Rock (45KI123)", or is "Feature 1" in a folder
-   "Eagle Rock" that has no level. Matching parts of names, or such folders, would also take out
-   much harmless text.
-5. **What else should count as giving away a location?** The review says nothing of a public point
+4. **What else should count as giving away a location?** The review says nothing of a public point
    inside a protected polygon, a public line that passes over a protected point between two
    corners, or coordinates in three decimals, with decimal commas or in minutes and seconds. Where
    one shape or text gives several locations, it names only one until that's mended. Whatever it
    finds stays in the copy, since taking it out would make the copy depend on a restricted point.
-6. **Should a description that may hide words be left out?** Words that are hidden by a style sheet,
+5. **Should a description that may hide words be left out?** Words that are hidden by a style sheet,
    a `<template>`, or their color, size or opacity become visible in the copy. They're searched like
    any others, but staff may never have seen them.
-7. **Should a long restricted line follow the globe?** Google Earth draws it that way, but its
+6. **Should a long restricted line follow the globe?** Google Earth draws it that way, but its
    squares follow a straight line in degrees. At 46° north the two are 120 m apart on an east-west
    stretch of 77 km, and 2 km apart on one of 300 km. More points on the line close the gap.
 
@@ -34,7 +30,9 @@
 4. A protected (restricted or withheld) place's name, description and camera view are never copied,
    and the copy is made of approved fields only.
 5. Every part of a restricted place lies in an area where planners are told to consult us.
-6. If public text gives a protected name, our review tells us, and the name isn't in the copy.
+6. No text in the copy gives a protected name, or a piece of one that's long enough to search for.
+   If public text does, our review tells us. The copy's own fixed words, such as "Historic", aren't
+   searched, since they're the same for every map.
 7. We never get a new copy without its private review, and our own map is never overwritten.
 8. A folder's field with "sharing" in its name is never silently ignored.
 
@@ -66,8 +64,11 @@
 - The name and description of a restricted or withheld folder, or of any folder in one, are searched
   for too. Those of a folder with no level aren't.
 - The search matches whole words. A protected place with a common name, such as "Spring", takes out
-  every public text with that word, until it's renamed. If protected places share a name, the review
-  gives the first.
+  every public text with that word, until it's renamed. If protected places share a name or a piece
+  of one, the review gives the first, but one that has it as a whole name or description comes
+  before one that has it as a piece.
+- A name is cut, and its pieces are counted, both as it's written and without its tags and escapes.
+  A glottal stop or an ʻokina counts toward a piece's six letters, though the search ignores it.
 - A public place is at a protected location if one of its points or corners is within 0.0001° (about
   10 m) of one of that place's. If a shape or a text gives several locations, the review names one
   of them.

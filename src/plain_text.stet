@@ -97,6 +97,11 @@ pub fn readings(text: Str) -> List<Text> {
   [text, without_percent_escapes(from_html(text))]
 }
 
+// Returns the same words, with nothing that `readings` would take for a tag or an escape.
+pub fn with_one_reading(text: Str) -> Text {
+  unicode.split_where(text, c => c is '<' | '&' | '%').join(" ")
+}
+
 // Unlike `percent_decode`, this allows for a % that doesn't begin an escape.
 fn without_percent_escapes(text: Str) -> Text {
   parts = text.split('%').list()

@@ -1,29 +1,50 @@
 // The names and descriptions of protected places and folders, which mustn't appear in public text.
 import ./heritage_map { Field, HeritageMap, Label }
 import ./phrases { Finder, are_spelled_alike, gives }
+import ./pieces { is_piece_of }
 
 // Which text it is, and where staff can find it.
 pub data Secret { path: Text, field: Field }
 
-// The finder's phrases are in the same order as `all`. `labels` is only for the claims.
-pub type Secrets { all: List<Secret>, finder: Finder, pub readonly labels: ProofOnly<List<Label>> }
-  claim are_in_step(@labels, @all, @finder.phrases)
+// Where a phrase came from, as an index of the labels.
+data Source { label: Size, field: Field }
 
-spec fn are_in_step(labels: [Label], all: [Secret], texts: [Text]) -> Bool {
-  all.size == texts.size
-    and (every at, secret in all {
-      any label in labels {
-        label.path == secret.path and label.text(secret.field) == texts[at]
-      }
-    })
-    and every label in labels { texts.has(label.name) and texts.has(label.description) }
+// Each label has a path, and each of the finder's phrases has a source. `labels` is only for the
+// claims.
+pub type Secrets {
+  paths: List<Text>,
+  sources: List<Source>,
+  finder: Finder,
+  pub readonly labels: ProofOnly<List<Label>>,
+}
+  claim @paths.size == @labels.size and every at, label in @labels { @paths[at] == label.path }
+  claim are_in_step(@labels, @sources, @finder.phrases)
+  claim every label in @labels {
+    every field: Field, phrase: Text {
+      if has_phrase(label, field, phrase) { @finder.phrases.has(phrase) }
+    }
+  }
+
+spec fn are_in_step(labels: [Label], sources: [Source], texts: [Text]) -> Bool {
+  sources.size == texts.size and every at, source in sources {
+    source.label < labels.size and has_phrase(labels[source.label], source.field, texts[at])
+  }
+}
+
+// What's searched for: a whole name or description, or a piece of a name.
+pub spec fn has_phrase(label: Label, field: Field, phrase: Str) -> Bool {
+  phrase == label.text(field) or (field == :name and is_piece_of(label.name, phrase))
+}
+
+pub spec fn gives_field(text: Str, label: Label, field: Field) -> Bool {
+  any phrase: Text { has_phrase(label, field, phrase) and gives(text, phrase) }
 }
 
 pub spec fn gives_label(text: Str, label: Label) -> Bool {
-  gives(text, label.name) or gives(text, label.description)
+  gives_field(text, label, :name) or gives_field(text, label, :description)
 }
 
-// The text gives the name or the description of a protected place or folder.
+// The text gives a protected place's or folder's name, a piece of that, or its description.
 pub spec fn gives_secret(text: Str, map: HeritageMap) -> Bool {
   opaque
   (any place in map.places { place.level() != :public and gives_label(text, place.label) })
@@ -34,7 +55,9 @@ pub spec fn gives_secret(text: Str, map: HeritageMap) -> Bool {
 pub spec fn points_to(found: [Secret], phrase: Str, labels: [Label]) -> Bool {
   any secret in found {
     any label in labels {
-      label.path == secret.path and are_spelled_alike(label.text(secret.field), phrase)
+      label.path == secret.path and any own: Text {
+        has_phrase(label, secret.field, own) and are_spelled_alike(own, phrase)
+      }
     }
   }
 }
@@ -42,12 +65,15 @@ pub spec fn points_to(found: [Secret], phrase: Str, labels: [Label]) -> Bool {
 // `found` has every name and description that the text gives, and nothing else.
 pub spec fn is_all_given(found: [Secret], text: Str, labels: [Label]) -> Bool {
   (every label in labels {
-    (not gives(text, label.name) or points_to(found, label.name, labels))
-      and (not gives(text, label.description) or points_to(found, label.description, labels))
+    every field: Field, phrase: Text {
+      if has_phrase(label, field, phrase) and gives(text, phrase) {
+        points_to(found, phrase, labels)
+      }
+    }
   })
     and every secret in found {
       any label in labels {
-        label.path == secret.path and gives(text, label.text(secret.field))
+        label.path == secret.path and gives_field(text, label, secret.field)
       }
     }
 }
@@ -55,29 +81,44 @@ pub spec fn is_all_given(found: [Secret], text: Str, labels: [Label]) -> Bool {
 fn Secrets.of(labels: [Label]) -> Secrets {
   claim result.labels == labels
 
-  var all = List<Secret>(), texts = List<Text>()
-  for label in labels {
-    all.extend([
-      Secret { path: label.path, field: :name },
-      Secret { path: label.path, field: :description },
+  var sources = List<Source>(), texts = List<Text>()
+  for at, label in labels {
+    add_phrases(edit sources, edit texts, Source { label: at, field: :name }, [label.name])
+    add_phrases(edit sources, edit texts, Source { label: at, field: :description }, [
+      label.description,
     ])
-    texts.extend([label.name, label.description])
   }
 
-  Secrets { all, finder: Finder(texts), labels: proof_only(labels) }
+  // The finder reports the first of phrases that are spelled alike, and a whole text matters more.
+  for at, label in labels {
+    add_phrases(edit sources, edit texts, Source { label: at, field: :name }, pieces.of(label.name))
+  }
+
+  Secrets {
+    paths: labels.map(label => label.path),
+    sources,
+    finder: Finder(texts),
+    labels: proof_only(labels),
+  }
 }
 
+fn add_phrases(
+  edit sources: List<Source>,
+  edit texts: List<Text>,
+  source: Source,
+  take more: List<Text>,
+) {
+  sources.grow_by(more.size, source)
+  texts.append(more)
+}
+
+// Returns each secret once, however many of its phrases the text gives.
 pub fn Secrets.found_in(self, text: Str) -> List<Secret> {
   claim is_all_given(result, text, @labels)
   claim result.is_empty() == not @are_in(text)
 
-  found = @finder.find(text).map(index => @all[index])
-  prove is_all_given(found, text, @labels)
-  prove if found.first() is some(first) {
-    any label in @labels { gives(text, label.text(first.field)) }
-  }
-
-  found
+  given = Set.of(@finder.find(text).map(index => @sources[index])).keys()
+  given.map(source => Secret { path: @paths[source.label], field: source.field })
 }
 
 // Returns the secrets of all the protected places and folders.
