@@ -71,3 +71,77 @@ test "a position is found if it's near, whatever cell it's in" (
   found = locations.place_at_any([Position { longitude: b.0, latitude: b.1 }])
   expect (found == 0) == (max((a.0 - b.0).abs(), (a.1 - b.1).abs()) <= 1000)
 }
+
+table Marks | degree: Str | minute: Str | second: Str {
+  typed     | "°"         | "'"         | "\""
+  primes    | "°"         | "′"         | "\u{2033}"
+  curled    | "º"         | "’"         | "”"
+  doubled   | "º"         | "'"         | "''"
+  mixed     | "°"         | "’"         | "′’"
+  escaped   | "&deg;"     | "&#39;"     | "%22"
+}
+
+table Space | text: Str {
+  closed    | ""
+  plain     | " "
+  no_break  | "\u{a0}"
+  wide      | "  \n"
+}
+
+type Precision = decimal | minutes | whole_seconds | seconds
+data Notation { precision: Precision, marks: Marks, before_mark: Space, after_mark: Space }
+
+// Cuts off what the notation has no room for, as people do.
+fn Notation.of(self, angle: Int) -> Text {
+  [d, m, s] = [@marks.degree, @marks.minute, @marks.second].map(
+    mark => "{@before_mark.text}{mark}{@after_mark.text}"
+  ) else panic("there are three")
+  whole = angle.abs() / 10_000_000
+  minutes = angle.abs() % 10_000_000 * 60
+  seconds = minutes % 10_000_000 * 60
+  start = "{if angle < 0 { "-" } else { "" }}{whole}{d}"
+  match @precision {
+    :decimal => degrees(angle)
+    :minutes => "{start}{degrees(minutes)}{m}"
+    :whole_seconds => "{start}{(minutes / 10_000_000).zero_pad(2)}{m}{seconds / 10_000_000}{s}"
+    :seconds => "{start}{minutes / 10_000_000}{m}{degrees(seconds)}{s}"
+  }
+}
+
+type Others = List<(Latitude, Notation)> where it.size <= 10
+
+test "a protected place is found in any notation, with up to ten numbers between" (
+  at: Position,
+  notations: (Notation, Notation),
+  between: Others,
+) {
+  (first, second) = each((at.latitude, at.longitude), (at.longitude, at.latitude))
+  numbers = [notations.0.of(first)]
+    + between.map(((angle, notation)) => notation.of(angle))
+    + [notations.1.of(second)]
+  positions = positions_in(numbers.join(each(" ", "N, ", "\nfield\n")))
+  if notations.0.precision != :whole_seconds and notations.1.precision != :whole_seconds {
+    expect positions.has(at)
+  }
+
+  site = placemark("a", "restricted", point(shapes.format_coordinates([at])))
+  expect Locations.of(kml_reader.read(kml(site)).places).place_at_any(positions) == 0
+}
+
+test "an angle's parts are one number, and other marked numbers are as they were" {
+  (text, expected) = each(
+    (`46°15'10.8"`, ["46.253"]),
+    ("46°15' 120°30'", ["46.25", "120.5"]),
+    ("Lat.46°15'.", ["46.25"]),
+    ("'46° 15.18''", ["46.253"]),
+    (`46°15'10.8' '`, ["46.253"]),
+    (`46°14'60"`, ["46.25"]),
+    ("46°15' 812.4 m", ["46.25", "812.4"]),
+    (`46°15.18' 10.5"`, ["46.253", "10.5"]),
+    ("46.5°15.5'", ["46.5", "15.5"]),
+    ("70° 46.253", ["46.253"]),
+    (`46° and 15' 10"`, []),
+    (`920000000000°920000000000'920000000000"`, []),
+  )
+  expect positions_in("1.5 {text}") == positions_in("1.5 {expected.join(" ")}")
+}
