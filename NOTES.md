@@ -13,7 +13,7 @@
    different grids can be laid over each other to narrow a place down.
 4. **What else should count as giving away a location?** The review says nothing of a public point
    inside a protected polygon, a public line that passes over a protected point between two
-   corners, or coordinates in three decimals, with decimal commas or in minutes and seconds. Where
+   corners, or coordinates in three decimals or with decimal commas. Where
    one shape or text gives several locations, it names only one until that's mended. Whatever it
    finds stays in the copy, since taking it out would make the copy depend on a restricted point.
 5. **Should a description that may hide words be left out?** Words that are hidden by a style sheet,
@@ -69,9 +69,12 @@
   before one that has it as a piece.
 - A name is cut, and its pieces are counted, both as it's written and without its tags and escapes.
   A glottal stop or an ʻokina counts toward a piece's six letters, though the search ignores it.
-- A public place is at a protected location if one of its points or corners is within 0.0001° (about
-  10 m) of one of that place's. If a shape or a text gives several locations, the review names one
+- A public place is at a protected location if one of its points or corners is within 0.0003° (about
+  30 m) of one of that place's. If a shape or a text gives several locations, the review names one
   of them.
-- Coordinates in text are two numbers with decimal points, and at most ten more such between them.
+- Coordinates in text are two numbers, with at most ten more between them. A number has a decimal
+  point, or is whole degrees with minutes, or with whole minutes and seconds.
+- Degrees are marked by ° or º, minutes by ', ′ or ’, and seconds by ", ″, ” or two minute marks.
+  Spaces and line breaks may surround the marks. The last part may have decimals, or be 60 or more.
 - Only the user who ran the command can read the review. Both output files are replaced if they
   exist.

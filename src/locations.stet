@@ -2,13 +2,13 @@
 //
 // This only feeds the review. If it changed the copy, the copy would depend on exactly where a
 // restricted point is.
-import unicode
+import ./angles
 import ./heritage_map { Place }
 import ./plain_text
 import ./shapes { Latitude, Longitude, Position, units_per_degree }
 
-// About 10 m, which allows for coordinates that were cut to four decimal places.
-const tolerance = units_per_degree / 10_000
+// About 30 m, which allows for coordinates that were cut to whole seconds.
+const tolerance = 3 * units_per_degree / 10_000
 
 type Vertex { position: Position, place: Size }
 
@@ -42,14 +42,14 @@ spec fn holds_just(cells: Cells, places: [Place]) -> Bool {
   }
 }
 
-// The place is protected, and has a point or a corner within 0.0001 degrees of one of the
+// The place is protected, and has a point or a corner within 0.0003 degrees of one of the
 // positions.
 pub spec fn is_given_away(place: Place, positions: [Position]) -> Bool {
   place.level() != :public and any position in positions {
     any corner: Position {
       place.has_vertex(corner)
-        and -1000 <= corner.longitude - position.longitude <= 1000
-        and -1000 <= corner.latitude - position.latitude <= 1000
+        and -3000 <= corner.longitude - position.longitude <= 3000
+        and -3000 <= corner.latitude - position.latitude <= 3000
     }
   }
 }
@@ -138,13 +138,13 @@ fn are_near(a: Position, b: Position) -> Bool {
 // every other would take too long on a list of thousands.
 const max_numbers_between = 10
 
-// Returns each position that two nearby decimal numbers might mean.
+// Returns each position that two nearby numbers might mean.
 pub fn positions_in(text: Str) -> List<Position> {
   var positions = List<Position>()
   for reading in plain_text.readings(text) {
-    angles = decimal_numbers(reading)
-    for i, angle in angles {
-      for earlier in angles[..i].last_items(max_numbers_between + 1) {
+    numbers = angles.written_in(reading)
+    for i, angle in numbers {
+      for earlier in numbers[..i].last_items(max_numbers_between + 1) {
         add_positions(edit positions, earlier, angle)
       }
     }
@@ -162,12 +162,4 @@ fn add_positions(edit positions: List<Position>, first: Int, second: Int) {
       }
     }
   }
-}
-
-fn decimal_numbers(text: Str) -> List<Int> {
-  unicode
-    .split_where(text.replace("..", " "), c => c is not '0'..='9' | '.')
-    .map(run => run.trim_chars("."))
-    .filter(run => run.has('.'))
-    .filter_map(run => shapes.parse_angle(run))
 }

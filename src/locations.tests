@@ -28,7 +28,7 @@ test "so are those in a table of fields, with an accuracy or in a link" {
 
 test "other numbers aren't, and nor are a public place's coordinates" {
   text = each(
-    "46.2540, -120.5112",
+    "46.2541, -120.5112",
     "46.37, -120.3",
     "1.5 miles, $2.50",
     "v1.2.3 ... 99999999999999.5 0.1",
@@ -69,7 +69,7 @@ test "a position is found if it's near, whatever cell it's in" (
   at = shapes.format_coordinates([Position { longitude: a.0, latitude: a.1 }])
   locations = Locations.of(kml_reader.read(kml(placemark("a", "restricted", point(at)))).places)
   found = locations.place_at_any([Position { longitude: b.0, latitude: b.1 }])
-  expect (found == 0) == (max((a.0 - b.0).abs(), (a.1 - b.1).abs()) <= 1000)
+  expect (found == 0) == (max((a.0 - b.0).abs(), (a.1 - b.1).abs()) <= 3000)
 }
 
 table Marks | degree: Str | minute: Str | second: Str {
@@ -132,7 +132,7 @@ test "an angle's parts are one number, and other marked numbers are as they were
   (text, expected) = each(
     (`46°15'10.8"`, ["46.253"]),
     ("46°15' 120°30'", ["46.25", "120.5"]),
-    ("Lat.46°15'.", ["46.25"]),
+    (`"Lat.46°15'."`, ["46.25"]),
     ("'46° 15.18''", ["46.253"]),
     (`46°15'10.8' '`, ["46.253"]),
     (`46°14'60"`, ["46.25"]),
