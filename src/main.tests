@@ -289,3 +289,16 @@ test "a shape is at a protected location up to 0.0003 degrees away" with scenari
     expect contents("review.txt").ends_with("The shape of Sign gives the location of Eagle Rock\n")
   })
 }
+
+test "a protected place's second name is searched for" with scenarios {
+  places = [
+    site("Site 4", "restricted", "<name>Eagle Rock</name>"),
+    public_place("Overlook", "Near Eagle Rock"),
+    public_place("Kiosk", "Eagle Rock is at 46.2530, -120.5110"),
+  ]
+  with_tool(() => {
+    expect_review(places, "2 public, 1 restricted, 0 withheld. 3 items to review.")
+    expect copied_descriptions() == ["", ""]
+    expect contents("review.txt").count("has the name of Site 4\n") == 2
+  })
+}
