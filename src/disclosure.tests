@@ -107,3 +107,10 @@ test "no element that's set apart runs a protected name into the words around it
 }
 
 type Letter = u8 where 'a' <= it <= 'z'
+
+test "a public place shares only its first name and description, and the others aren't secret" {
+  more = description("Open daily") + "<name>Open</name>" + description("Museum") + point("1,2")
+  map = kml_reader.read(kml(placemark("Museum", "public", more)))
+  expect disclose(map).places.map(place => (place.name, place.description))
+    == [("Museum", "Open daily")]
+}

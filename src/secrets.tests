@@ -119,3 +119,23 @@ test "a piece doesn't take the place of a name or a description that's given who
   expect found(body, "Eagle Rock is 45KI123")
     == [Secret { path: "Eagle Rock", field: :name }, Secret { path: "Cairn", field: :description }]
 }
+
+type Fields = List<Field> where it.size <= 8
+
+// The claims start from the labels as they were read, so this starts from the elements in the file.
+test "each name and description of a protected place or folder is secret, on one line for each kind" (
+  fields: Fields,
+) {
+  tag = each("Placemark", "GroundOverlay", "Folder", "Document")
+  texts = List.filled_by(fields.size, at => "Cairn {at} (45KI{at}00)")
+  elements = List.filled_by(fields.size, at => "<{fields[at].name}>{texts[at]}</{fields[at].name}>")
+  body = "<{tag}>{elements.join("")}{sharing_field("withheld")}</{tag}>"
+  path = if fields.find(:name) is some(first) { texts[first] } else { "(no name)" }
+  for at, field in fields {
+    expect found(body, "Past {texts[at]}") == [Secret { path, field }]
+    expect found(body, "See 45-KI-{at}00")
+      == if field == :name { [Secret { path, field }] } else { [] }
+  }
+
+  expect found(body, texts.join(". ")) == Set.of(fields).keys().map(field => Secret { path, field })
+}
