@@ -59,6 +59,8 @@
   like. So a name is still found before a footnote, but `k<sup>w</sup>` is copied as "k w".
 - A name is all the text in its element, even inside markup. Tags that are escaped or in CDATA are
   part of the name, since KML's names aren't HTML.
+- Every name and description of a protected place or folder is searched for, if it has several. Its
+  first name labels it in the review. A public place shares only its first of each.
 - Each text is searched for, and searched, both as it's written and without its tags and escapes.
   So a protected "Cairn <north>" takes out public text that has just "cairn".
 - The name and description of a restricted or withheld folder, or of any folder in one, are searched

@@ -10,6 +10,10 @@ pub data Label {
   path: Text = "",  // its name after its folders' names, by which staff can find it
   name: Text = "",
   description: Text = "",
+
+  // KML allows only one of each, so any more are never shared. But they're just as secret.
+  other_names: List<Text> = [],
+  other_descriptions: List<Text> = [],
 }
 
 pub type Field = name | description
@@ -20,6 +24,22 @@ pub fn Label.text(self, field: Field) -> Str {
   match field {
     :name => @name
     :description => @description
+  }
+}
+
+pub spec fn Label.has_text(self, field: Field, text: Str) -> Bool {
+  match field {
+    :name => @name == text or @other_names.has(text)
+    :description => @description == text or @other_descriptions.has(text)
+  }
+}
+
+pub fn Label.texts(self, field: Field) -> List<Text> {
+  claim every text: Text { result.has(text) == @has_text(field, text) }
+
+  match field {
+    :name => [@name] + @other_names
+    :description => [@description] + @other_descriptions
   }
 }
 

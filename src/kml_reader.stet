@@ -121,14 +121,20 @@ fn read_place(element: Element, parent_path: Str, enclosing: [Level], is_misplac
 }
 
 fn read_label(element: Element, parent_path: Str) -> Label {
-  name_element = element.children.first_where(child => kml_tag(child) == "name")
-  name = plain_text.one_line(name_element.map(found => inner_text(found)) else "")
+  var names = List<Text>(), descriptions = List<Text>()
+  for child in element.children {
+    match kml_tag(child) {
+      "name" => names.push(plain_text.one_line(inner_text(child)))
+      "description" => descriptions.push(plain_text.from_html(inner_html(child)))
+      else => {}
+    }
+  }
+
+  name = if names.is_empty() { "" } else { names.remove(0) }
+  description = if descriptions.is_empty() { "" } else { descriptions.remove(0) }
   shown = if name.is_empty() { "(no name)" } else { name }
   path = if parent_path.is_empty() { shown } else { "{parent_path} / {shown}" }
-  description = element.children
-    .first_where(child => kml_tag(child) == "description")
-    .map(found => plain_text.from_html(inner_html(found)))
-  Label { path, name, description: description else "" }
+  Label { path, name, description, other_names: names, other_descriptions: descriptions }
 }
 
 // All the text, at any depth, since the search would miss a name that was only partly read.

@@ -63,7 +63,7 @@ spec fn is_unmentioned(label: Label, map: HeritageMap) -> Bool {
 }
 
 spec fn is_unseen_rewording(before: Label, after: Label, map: HeritageMap) -> Bool {
-  (before.name == after.name and before.description == after.description)
+  after == Label { ..before, path: after.path }
     or (is_unmentioned(before, map) and is_unmentioned(after, map))
 }
 

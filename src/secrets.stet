@@ -33,7 +33,9 @@ spec fn are_in_step(labels: [Label], sources: [Source], texts: [Text]) -> Bool {
 
 // What's searched for: a whole name or description, or a piece of a name.
 pub spec fn has_phrase(label: Label, field: Field, phrase: Str) -> Bool {
-  phrase == label.text(field) or (field == :name and is_piece_of(label.name, phrase))
+  label.has_text(field, phrase)
+    or (field == :name
+      and any name: Text { label.has_text(:name, name) and is_piece_of(name, phrase) })
 }
 
 pub spec fn gives_field(text: Str, label: Label, field: Field) -> Bool {
@@ -83,15 +85,15 @@ fn Secrets.of(labels: [Label]) -> Secrets {
 
   var sources = List<Source>(), texts = List<Text>()
   for at, label in labels {
-    add_phrases(edit sources, edit texts, Source { label: at, field: :name }, [label.name])
-    add_phrases(edit sources, edit texts, Source { label: at, field: :description }, [
-      label.description,
-    ])
+    for field in Field.all {
+      add_phrases(edit sources, edit texts, Source { label: at, field }, label.texts(field))
+    }
   }
 
   // The finder reports the first of phrases that are spelled alike, and a whole text matters more.
   for at, label in labels {
-    add_phrases(edit sources, edit texts, Source { label: at, field: :name }, pieces.of(label.name))
+    name_pieces = label.texts(:name).flat_map(name => pieces.of(name))
+    add_phrases(edit sources, edit texts, Source { label: at, field: :name }, name_pieces)
   }
 
   Secrets {
