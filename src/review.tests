@@ -167,3 +167,26 @@ test "wherever a place is, it's only withheld unlisted if staff said so" (
     expect is_listed or own == :withheld or wrappers.has(:folder(:withheld))
   }
 }
+
+test "a location in a text that was left out is marked, and both items are kept" {
+  rock = placemark("Eagle Rock", "restricted", point("-120.511,46.253"))
+  told = description("Eagle Rock is at 46.2530, -120.5110")
+  expect review_of(rock + placemark("Kiosk", "public", told + point("1,2"))).report().ends_with("""
+    2 items to review.
+
+    Protected locations in public places
+    ====================================
+    Unless marked, these were NOT removed from the copy. Check each one before you send it.
+
+    - The description of Kiosk gives the location of Eagle Rock (left out of the copy)
+
+    Withheld names in public text
+    =============================
+    Each text was left out of the copy. Reword it, or check that its place should be public.
+
+    - The description of Kiosk
+        > Eagle Rock is at 46.2530, -120.5110
+        has the name of Eagle Rock
+
+    """)
+}
