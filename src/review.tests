@@ -1,4 +1,6 @@
+import ./disclosure
 import ./kml_reader
+import ./kml_writer
 import ./samples { description, folder, kml, placemark, point }
 
 fn review_of(body: Str) -> Review { Review.of(kml_reader.read(kml(body))) }
@@ -189,4 +191,43 @@ test "a location in a text that was left out is marked, and both items are kept"
         has the name of Eagle Rock
 
     """)
+}
+
+table Telling | text: Str {
+  harmless    | "Open daily"
+  location    | "At 46.253, -120.511"
+  whole_name  | "Eagle Rock (45KI123) is at 46.253, -120.511"
+  piece       | `45-KI-123 is at 46°15'10"N 120°30'39"W`
+}
+
+table Spot  | shape: Str {
+  nowhere   | ""
+  elsewhere | "<Point><coordinates>1,2</coordinates></Point>"
+  at_site   | "<Point><coordinates>-120.511,46.253</coordinates></Point>"
+}
+
+data Stop { name: Telling, description: Telling, spot: Spot }
+type Stops = List<Stop> where it.size <= 6
+
+test "a location's line is marked just when the written copy lacks its text" (stops: Stops) {
+  names = List.filled_by(stops.size, at => "{stops[at].name.text} name {at}")
+  descriptions = List.filled_by(stops.size, at => "{stops[at].description.text} description {at}")
+  var body = placemark("Eagle Rock (45KI123)", "restricted", Spot.at_site.shape)
+  for at, stop in stops {
+    body += placemark(names[at], "public", description(descriptions[at]) + stop.spot.shape)
+  }
+
+  map = kml_reader.read(kml(body))
+  shared = kml_writer.write(disclosure.disclose(map))
+  var expected = List<Text>()
+  for at, stop in stops {
+    rest = "of {names[at]} gives the location of Eagle Rock (45KI123)"
+    if stop.spot == :at_site { expected.push("- The shape {rest}") }
+    for (part, telling) in [("name", stop.name), ("description", stop.description)] {
+      mark = if shared.contains(" {part} {at}<") { "" } else { " (left out of the copy)" }
+      if telling != :harmless { expected.push("- The {part} {rest}{mark}") }
+    }
+  }
+
+  expect Review.of(map).lines().filter(line => line.contains("gives the location")) == expected
 }
