@@ -74,7 +74,7 @@ fn public_places(map: HeritageMap) -> List<PublicPlace> {
   map.places.filter_map(place => public_part(place, secrets))
 }
 
-spec fn approved_part(place: Place, map: HeritageMap) -> PublicPlace? {
+pub spec fn approved_part(place: Place, map: HeritageMap) -> PublicPlace? {
   if place.level() != :public or place.shapes.is_empty() { return none }
   PublicPlace {
     name: if gives_secret(place.label.name, map) { "" } else { place.label.name },
@@ -87,7 +87,7 @@ spec fn approved_part(place: Place, map: HeritageMap) -> PublicPlace? {
   }
 }
 
-fn public_part(place: Place, secrets: Secrets) -> PublicPlace? {
+pub fn public_part(place: Place, secrets: Secrets) -> PublicPlace? {
   claim every map: HeritageMap {
     if secrets.are_those_of(map) { identical(result, approved_part(place, map)) }
   }

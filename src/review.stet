@@ -1,5 +1,6 @@
 // The private review, which tells staff what was left out of the copy and what to look at.
 import printf
+import ./disclosure { approved_part }
 import ./heritage_map { Field, HeritageMap, Label, Place }
 import ./locations { Locations, is_given_away }
 import ./secrets { Secret, Secrets, gives_secret, is_all_given }
@@ -10,7 +11,7 @@ import ./sharing { Level }
 data Mention { path: Text, field: Field, text: Text, secrets: List<Secret> }
 
 // A public place whose shape, name or description has a protected place's position.
-data Giveaway { path: Text, part: Part, protected_path: Text }
+data Giveaway { path: Text, part: Part, protected_path: Text, is_left_out: Bool }
 type Part = shape | name | description
 
 pub type Review {
@@ -36,24 +37,12 @@ pub fn Review.of(map: HeritageMap) -> Review {
   claim every mention in result.mentions { gives_secret(mention.text, map) }
 
   // So is each public shape, name or description that has a protected place's position.
-  claim every place in map.places {
-    if place.level() == :public {
-      is_pointed_out(result.giveaways, place, :shape, place.vertices(), map.places)
-        and is_pointed_out(
-          result.giveaways,
-          place,
-          :name,
-          locations.positions_in(place.label.name),
-          map.places,
-        )
-        and is_pointed_out(
-          result.giveaways,
-          place,
-          :description,
-          locations.positions_in(place.label.description),
-          map.places,
-        )
-    }
+  claim every place in map.places { are_pointed_out(result.giveaways, place, map) }
+
+  // The harm: staff are told that something was left out of the copy when it's there, or the
+  // reverse.
+  claim every found in result.giveaways {
+    any place in map.places { is_about(found, place, map) }
   }
 
   // The harm: planners hear nothing of a place, though staff never chose that and aren't told.
@@ -75,10 +64,11 @@ pub fn Review.of(map: HeritageMap) -> Review {
     }
   }
 
+  secrets = Secrets.of_map(map)
   Review {
     levels: map.places.map(place => place.level()),
-    giveaways: find_giveaways(map.places),
-    mentions: find_mentions(map.places, Secrets.of_map(map)),
+    giveaways: find_giveaways(map, secrets),
+    mentions: find_mentions(map.places, secrets),
     without_level: map.places.filter_map(place => if place.own_levels.is_empty() {
       place.label.path
     } else {
@@ -110,53 +100,65 @@ spec fn is_listed(mentions: [Mention], label: Label, field: Field, protected: [L
   }
 }
 
+spec fn are_pointed_out(giveaways: [Giveaway], place: Place, map: HeritageMap) -> Bool {
+  place.level() != :public
+    or (is_pointed_out(giveaways, place, :shape, place.vertices(), map)
+      and is_pointed_out(giveaways, place, :name, locations.positions_in(place.label.name), map)
+      and is_pointed_out(
+        giveaways,
+        place,
+        :description,
+        locations.positions_in(place.label.description),
+        map,
+      ))
+}
+
 // If the positions give away any protected place, one of those places is named.
 spec fn is_pointed_out(
   giveaways: [Giveaway],
   place: Place,
   part: Part,
   positions: [Position],
-  places: [Place],
+  map: HeritageMap,
 ) -> Bool {
-  (every other in places { not is_given_away(other, positions) }) or any found in giveaways {
-    found.path == place.label.path and found.part == part and any other in places {
+  (every other in map.places { not is_given_away(other, positions) }) or any found in giveaways {
+    is_about(found, place, map) and found.part == part and any other in map.places {
       other.label.path == found.protected_path and is_given_away(other, positions)
     }
   }
 }
 
-fn find_giveaways(places: [Place]) -> List<Giveaway> {
-  claim every place in places {
-    if place.level() == :public {
-      is_pointed_out(result, place, :shape, place.vertices(), places)
-        and is_pointed_out(result, place, :name, locations.positions_in(place.label.name), places)
-        and is_pointed_out(
-          result,
-          place,
-          :description,
-          locations.positions_in(place.label.description),
-          places,
-        )
-    }
+// It names the place, and is marked just if the copy doesn't have that part of it.
+spec fn is_about(found: Giveaway, place: Place, map: HeritageMap) -> Bool {
+  is_copied = approved_part(place, map) is some(shown) and match found.part {
+    :shape => shown.shapes == place.shapes
+    :name => shown.name == place.label.name
+    :description => shown.description == place.label.description
   }
 
-  protected = Locations.of(places)
-  places.flat_map(place => giveaways_by(place, places, protected))
+  found.path == place.label.path and found.is_left_out == not is_copied
 }
 
-fn giveaways_by(place: Place, places: [Place], protected: Locations) -> List<Giveaway> {
-  proved require protected.places == places
-  claim if place.level() == :public {
-    is_pointed_out(result, place, :shape, place.vertices(), places)
-      and is_pointed_out(result, place, :name, locations.positions_in(place.label.name), places)
-      and is_pointed_out(
-        result,
-        place,
-        :description,
-        locations.positions_in(place.label.description),
-        places,
-      )
+fn find_giveaways(map: HeritageMap, secrets: Secrets) -> List<Giveaway> {
+  proved require secrets.are_those_of(map)
+  claim every place in map.places { are_pointed_out(result, place, map) }
+  claim every found in result {
+    any place in map.places { is_about(found, place, map) }
   }
+
+  protected = Locations.of(map.places)
+  map.places.flat_map(place => giveaways_by(place, map, protected, secrets))
+}
+
+fn giveaways_by(
+  place: Place,
+  map: HeritageMap,
+  protected: Locations,
+  secrets: Secrets,
+) -> List<Giveaway> {
+  proved require protected.places == map.places, secrets.are_those_of(map)
+  claim are_pointed_out(result, place, map)
+  claim every found in result { is_about(found, place, map) }
 
   if place.level() != :public { return [] }
   parts = [
@@ -166,8 +168,23 @@ fn giveaways_by(place: Place, places: [Place], protected: Locations) -> List<Giv
   ]
   parts.filter_map(((part, positions)) => {
     at = try protected.place_at_any(positions)
-    Giveaway { path: place.label.path, part, protected_path: places[at].label.path }
+    Giveaway {
+      path: place.label.path,
+      part,
+      protected_path: map.places[at].label.path,
+      is_left_out: is_left_out(place, part, secrets),
+    }
   })
+}
+
+// This asks the code that makes the copy, so that the review can't disagree with it.
+fn is_left_out(place: Place, part: Part, secrets: Secrets) -> Bool {
+  shown = disclosure.public_part(place, secrets) else return true
+  match part {
+    :shape => false
+    :name => shown.name != place.label.name
+    :description => shown.description != place.label.description
+  }
 }
 
 fn find_mentions(places: [Place], secrets: Secrets) -> List<Mention> {
@@ -255,7 +272,7 @@ fn Review.lines(self) -> List<Text> {
   ]
   lines += section(
     "Protected locations in public places",
-    "These were NOT removed from the copy. Check each one before you send it.",
+    "Unless marked, these were NOT removed from the copy. Check each one before you send it.",
     @giveaways.map(found => giveaway_line(found)),
   )
   lines += section(
@@ -290,7 +307,8 @@ fn section(title: Str, advice: Str, body: [Text]) -> List<Text> {
 }
 
 fn giveaway_line(found: Giveaway) -> Text {
-  "- The {found.part.name} of {found.path} gives the location of {found.protected_path}"
+  mark = if found.is_left_out { " (left out of the copy)" } else { "" }
+  "- The {found.part.name} of {found.path} gives the location of {found.protected_path}{mark}"
 }
 
 fn mention_lines(mention: Mention) -> List<Text> {

@@ -65,7 +65,7 @@ test "a public place that gives a protected location is pointed out" {
 
     Protected locations in public places
     ====================================
-    These were NOT removed from the copy. Check each one before you send it.
+    Unless marked, these were NOT removed from the copy. Check each one before you send it.
 
     - The shape of Picnic spot gives the location of Eagle Rock
     - The description of Overlook gives the location of Eagle Rock
@@ -92,7 +92,7 @@ test "so is a public park with a hole cut out for a protected place" {
     "<Polygon>{outer}<innerBoundaryIs>{site}</innerBoundaryIs></Polygon>",
   )
   expect review_of(park + placemark("Graves", "withheld", site)).giveaways
-    == [Giveaway { path: "Park", part: :shape, protected_path: "Graves" }]
+    == [Giveaway { path: "Park", part: :shape, protected_path: "Graves", is_left_out: false }]
 }
 
 test "a public name is searched too, and every secret in a text is listed" {
