@@ -1,30 +1,7 @@
 # Notes
 
-## Open questions
-1. **Does a place with no level of its own take its folder's?** The spec says that "a place without
-   a sharing level is withheld". A disclosure can't be taken back, so that is read strictly: such a
-   place is withheld even in a public or restricted folder, and a folder can only make its places
-   stricter. The review lists these places, since planners get no area for them.
-2. **Should a withheld name that's found in a public description stay in the copy?** The spec asks
-   for a review of such names, and also that withheld details don't remain. So the whole description
-   (or public name) is left out of the copy, and the review says why.
-3. **How large is a grid square?** The spec doesn't say. It's 0.02 degrees, about 2.2 km by 1.6 km
-   at 45° north. The office should settle this before it sends its first copy, since copies on
-   different grids can be laid over each other to narrow a place down.
-4. **What else should count as giving away a location?** The review says nothing of a public point
-   inside a protected polygon, a public line that passes over a protected point between two
-   corners, or coordinates in three decimals or with decimal commas. Where
-   one shape or text gives several locations, it names only one until that's mended. Whatever it
-   finds stays in the copy, since taking it out would make the copy depend on a restricted point.
-5. **Should a description that may hide words be left out?** Words that are hidden by a style sheet,
-   a `<template>`, or their color, size or opacity become visible in the copy. They're searched like
-   any others, but staff may never have seen them.
-6. **Should a long restricted line follow the globe?** Google Earth draws it that way, but its
-   squares follow a straight line in degrees. At 46° north the two are 120 m apart on an east-west
-   stretch of 77 km, and 2 km apart on one of 300 km. More points on the line close the gap.
-
 ## Rules that must always hold
-1. A place that we haven't given a sharing level is withheld.
+1. A place that we haven't given a sharing level of its own is withheld, whatever its folder's.
 2. The strictest level on a place, or on any folder around it, wins.
 3. Moving a restricted point within its grid square never changes the shared file.
 4. A protected (restricted or withheld) place's name, description and camera view are never copied,
@@ -49,12 +26,13 @@
   `<kml>` element, is withheld.
 - A GPS track counts as a line, and a 3D model as a point. An overlay, a network link or a tour
   counts as a place with no shape, except that a photo overlay's point is its shape.
-- The grid starts at 0°, 0°. A point on a grid line is in the square to its north or east.
+- The grid's squares are 0.02°, from 0°, 0°. A point on a grid line is in the square to its north or east.
 - A restricted line runs straight in longitude and latitude between its points. A restricted
   polygon's holes are filled, and so is an inner ring that lies outside it.
 - Squares that share a side are one area. Areas are numbered from south to north.
 - Public coordinates are rounded down to seven decimal places, about a centimeter.
 - Words that a description hides with `hidden`, or an inline `display` or `visibility`, are dropped.
+  If such an element isn't closed, all that follows it is dropped too.
 - A tag between two letters, or two digits, becomes a space, unless it's just bold, italic or the
   like. So a name is still found before a footnote, but `k<sup>w</sup>` is copied as "k w".
 - A name is all the text in its element, even inside markup. Tags that are escaped or in CDATA are
