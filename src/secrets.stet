@@ -33,9 +33,13 @@ spec fn are_in_step(labels: [Label], sources: [Source], texts: [Text]) -> Bool {
 
 // What's searched for: a whole name or description, or a piece of a name.
 pub spec fn has_phrase(label: Label, field: Field, phrase: Str) -> Bool {
-  label.has_text(field, phrase)
-    or (field == :name
-      and any name: Text { label.has_text(:name, name) and is_piece_of(name, phrase) })
+  opaque
+  label.has_text(field, phrase) or (field == :name and has_piece(label, phrase))
+}
+
+pub spec fn has_piece(label: Label, piece: Str) -> Bool {
+  opaque
+  any name: Text { label.has_text(:name, name) and is_piece_of(name, piece) }
 }
 
 pub spec fn gives_field(text: Str, label: Label, field: Field) -> Bool {
@@ -43,6 +47,7 @@ pub spec fn gives_field(text: Str, label: Label, field: Field) -> Bool {
 }
 
 pub spec fn gives_label(text: Str, label: Label) -> Bool {
+  opaque
   gives_field(text, label, :name) or gives_field(text, label, :description)
 }
 
@@ -55,6 +60,7 @@ pub spec fn gives_secret(text: Str, map: HeritageMap) -> Bool {
 
 // `found` points staff to a place or a folder that has this phrase, however it's spelled there.
 pub spec fn points_to(found: [Secret], phrase: Str, labels: [Label]) -> Bool {
+  opaque
   any secret in found {
     any label in labels {
       label.path == secret.path and any own: Text {
@@ -66,6 +72,7 @@ pub spec fn points_to(found: [Secret], phrase: Str, labels: [Label]) -> Bool {
 
 // `found` has every name and description that the text gives, and nothing else.
 pub spec fn is_all_given(found: [Secret], text: Str, labels: [Label]) -> Bool {
+  opaque
   (every label in labels {
     every field: Field, phrase: Text {
       if has_phrase(label, field, phrase) and gives(text, phrase) {
@@ -85,15 +92,29 @@ fn Secrets.of(labels: [Label]) -> Secrets {
 
   var sources = List<Source>(), texts = List<Text>()
   for at, label in labels {
-    for field in Field.all {
-      add_phrases(edit sources, edit texts, Source { label: at, field }, label.texts(field))
-    }
+    invariant are_in_step(labels, sources, texts)
+    invariant every done in labels[..at] { has_whole_texts(texts, done) }
+
+    add_phrases(edit sources, edit texts, Source { label: at, field: :name }, label.texts(:name))
+    add_phrases(
+      edit sources,
+      edit texts,
+      Source { label: at, field: :description },
+      label.texts(:description),
+    )
   }
 
   // The finder reports the first of phrases that are spelled alike, and a whole text matters more.
   for at, label in labels {
-    name_pieces = label.texts(:name).flat_map(name => pieces.of(name))
-    add_phrases(edit sources, edit texts, Source { label: at, field: :name }, name_pieces)
+    invariant are_in_step(labels, sources, texts)
+    invariant every each in labels { has_whole_texts(texts, each) }
+    invariant every done in labels[..at] {
+      every piece: Text {
+        if has_piece(done, piece) { texts.has(piece) }
+      }
+    }
+
+    add_phrases(edit sources, edit texts, Source { label: at, field: :name }, pieces_of(label))
   }
 
   Secrets {
@@ -104,12 +125,44 @@ fn Secrets.of(labels: [Label]) -> Secrets {
   }
 }
 
+spec fn has_whole_texts(texts: [Text], label: Label) -> Bool {
+  every field: Field, text: Text {
+    if label.has_text(field, text) { texts.has(text) }
+  }
+}
+
+fn pieces_of(label: Label) -> List<Text> {
+  claim every piece: Text { result.has(piece) == has_piece(label, piece) }
+
+  names = label.texts(:name)
+  var found = List<Text>()
+  for at, name in names {
+    invariant every piece: Text {
+      found.has(piece) == any done in names[..at] { is_piece_of(done, piece) }
+    }
+
+    found += pieces.of(name)
+  }
+
+  found
+}
+
 fn add_phrases(
   edit sources: List<Source>,
   edit texts: List<Text>,
   source: Source,
   take more: List<Text>,
 ) {
+  claim every text in old texts { texts.has(text) }
+  claim every text in old more { texts.has(text) }
+  claim every labels: List<Label> {
+    if are_in_step(labels, old sources, old texts)
+        and source.label < labels.size
+        and every text in old more { has_phrase(labels[source.label], source.field, text) } {
+      are_in_step(labels, sources, texts)
+    }
+  }
+
   sources.grow_by(more.size, source)
   texts.append(more)
 }
@@ -119,8 +172,46 @@ pub fn Secrets.found_in(self, text: Str) -> List<Secret> {
   claim is_all_given(result, text, @labels)
   claim result.is_empty() == not @are_in(text)
 
-  given = Set.of(@finder.find(text).map(index => @sources[index])).keys()
-  given.map(source => Secret { path: @paths[source.label], field: source.field })
+  indexes = @finder.find(text)
+  given = Set.of(indexes.map(index => @sources[index])).keys()
+  found = given.map(source => Secret { path: @paths[source.label], field: source.field })
+  prove every index in indexes { given.has(@sources[index]) }
+  prove every index in indexes {
+    any secret in found {
+      secret.path == @labels[@sources[index].label].path and secret.field == @sources[index].field
+    }
+  }
+
+  prove every phrase in @finder.phrases {
+    if gives(text, phrase) { points_to(found, phrase, @labels) }
+  }
+
+  prove every source in given {
+    source.label < @labels.size and gives_field(text, @labels[source.label], source.field)
+  }
+
+  prove every secret in found {
+    any label in @labels {
+      label.path == secret.path and gives_field(text, label, secret.field)
+    }
+  }
+
+  prove every label in @labels {
+    every field: Field, phrase: Text {
+      if has_phrase(label, field, phrase) and gives(text, phrase) {
+        points_to(found, phrase, @labels)
+      }
+    }
+  } by {
+    prove @finder.phrases.has(phrase)
+  }
+
+  prove is_all_given(found, text, @labels)
+  prove if found.first() is some(first) {
+    any label in @labels { gives_field(text, label, first.field) }
+  }
+
+  found
 }
 
 // Returns the secrets of all the protected places and folders.
