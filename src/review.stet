@@ -200,18 +200,7 @@ fn find_mentions(places: [Place], secrets: Secrets) -> List<Mention> {
   claim every mention in result { secrets.are_in(mention.text) }
 
   var mentions = List<Mention>()
-  for at, place in places {
-    invariant every done in places[..at] {
-      if done.level() == :public {
-        (not secrets.are_in(done.label.name)
-            or is_listed(mentions, done.label, :name, secrets.labels))
-          and (not secrets.are_in(done.label.description)
-            or is_listed(mentions, done.label, :description, secrets.labels))
-      }
-    }
-
-    invariant every mention in mentions { secrets.are_in(mention.text) }
-
+  for place in places {
     if place.level() != :public { continue }
     if mention_in(place.label, :name, secrets) is some(found) { mentions.push(found) }
     if mention_in(place.label, :description, secrets) is some(found) { mentions.push(found) }

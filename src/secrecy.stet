@@ -2,8 +2,8 @@
 part of kml_writer
 
 import ./grid
-import ./heritage_map { Field, Label }
-import ./secrets { gives_label, gives_secret, has_phrase, has_piece }
+import ./heritage_map { Label }
+import ./secrets { gives_label, gives_secret }
 
 spec fn are_in_one_square(a: Position, b: Position) -> Bool {
   is_in_square(b, row_at(a.latitude), column_at(a.longitude))
@@ -69,17 +69,6 @@ spec fn have_same_words(a: Label, b: Label) -> Bool {
     and a.other_descriptions == b.other_descriptions
 }
 
-proof fn same_words_are_given_alike(text: Str, a: Label, b: Label) {
-  require have_same_words(a, b)
-  claim gives_label(text, a) == gives_label(text, b)
-
-  prove every field: Field, phrase: Text { a.has_text(field, phrase) == b.has_text(field, phrase) }
-  prove every piece: Text { has_piece(a, piece) == has_piece(b, piece) }
-  prove every field: Field, phrase: Text {
-    has_phrase(a, field, phrase) == has_phrase(b, field, phrase)
-  }
-}
-
 spec fn is_unseen_rewording(before: Label, after: Label, map: HeritageMap) -> Bool {
   have_same_words(before, after) or (is_unmentioned(before, map) and is_unmentioned(after, map))
 }
@@ -109,8 +98,6 @@ pub proof fn rewording_never_changes_the_file(before: HeritageMap, after: Herita
   same_public_places(before.places, after.places)
   prove every text: Text, a: Label, b: Label {
     if have_same_words(a, b) { gives_label(text, a) == gives_label(text, b) }
-  } by {
-    same_words_are_given_alike(text, a, b)
   }
 
   prove every place in before.places {

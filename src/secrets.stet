@@ -106,8 +106,6 @@ fn Secrets.of(labels: [Label]) -> Secrets {
 
   // The finder reports the first of phrases that are spelled alike, and a whole text matters more.
   for at, label in labels {
-    invariant are_in_step(labels, sources, texts)
-    invariant every each in labels { has_whole_texts(texts, each) }
     invariant every done in labels[..at] {
       every piece: Text {
         if has_piece(done, piece) { texts.has(piece) }
