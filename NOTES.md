@@ -18,7 +18,8 @@
   other word refuses the whole map, since ignoring it on a folder could expose what's inside.
 - A folder's field is named by its `name` attribute or its own tag, and not by its `displayName`. A
   blank `sharing` field with other attributes than `name` and `id` counts as unread, since its level
-  may be in one. A `Schema`'s columns and a description's HTML aren't fields.
+  may be in one. A `Schema`'s columns and a description's HTML aren't fields, except for a `Data` or
+  `SimpleData` element.
 - Coordinates that can't be read refuse the map, even in a withheld place. So do a KMZ, XML that's
   nested more than 200 deep, a restricted shape that crosses the 180th meridian, and a restricted
   place with coordinates that are in none of its shapes, unless it has no shape at all.
@@ -26,7 +27,8 @@
   `<kml>` element, is withheld.
 - A GPS track counts as a line, and a 3D model as a point. An overlay, a network link or a tour
   counts as a place with no shape, except that a photo overlay's point is its shape.
-- The grid's squares are 0.02°, from 0°, 0°. A point on a grid line is in the square to its north or east.
+- The grid's squares are 0.02°, from 0°, 0°. A point on a grid line is in the square to its north
+  or east.
 - A restricted line runs straight in longitude and latitude between its points. A restricted
   polygon's holes are filled, and so is an inner ring that lies outside it.
 - Squares that share a side are one area. Areas are numbered from south to north.
@@ -42,7 +44,7 @@
 - Each text is searched for, and searched, both as it's written and without its tags and escapes.
   So a protected "Cairn <north>" takes out public text that has just "cairn".
 - The name and description of a restricted or withheld folder, or of any folder in one, are searched
-  for too. Those of a folder with no level aren't.
+  for too. Those of any other folder aren't.
 - The search matches whole words. A protected place with a common name, such as "Spring", takes out
   every public text with that word, until it's renamed. If protected places share a name or a piece
   of one, the review gives the first, but one that has it as a whole name or description comes
