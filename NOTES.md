@@ -10,8 +10,13 @@
 6. No text in the copy gives a protected name, or a piece of one that's long enough to search for.
    If public text does, our review tells us. The copy's own fixed words, such as "Historic", aren't
    searched, since they're the same for every map.
-7. We never get a new copy without its private review, and our own map is never overwritten.
+7. We never get a new copy without its private review, and our own map and sheet are never
+   overwritten.
 8. A folder's field with "sharing" in its name is never silently ignored.
+9. A row of our sheet with a level or other names either applies or stops the run, and no row makes
+   more than one place public.
+10. A level gives the same copy and review whether it's in the sheet or the map, so an untouched new
+    sheet changes nothing.
 
 ## Other rules
 - A level's case doesn't matter, a blank one is no level, and of several the strictest wins. Any
@@ -60,3 +65,15 @@
   Spaces and line breaks may surround the marks. The last part may have decimals, or be 60 or more.
 - Only the user who ran the command can read the review. Both output files are replaced if they
   exist.
+- A sheet's other names never label a place or a folder, and are never copied as its name. Only
+  semicolons part them, so a line break in that cell is a space. A cell of just semicolons is blank.
+- A row with more cells than the first is refused, even if they're blank or it sets nothing.
+- A `public` row may match several folders, or folders and one place. Overlays, links, tours and
+  places that are withheld anyway all count toward "more than one place".
+- A sheet that isn't CSV, or has the wrong heading, is refused before the map is. The map is refused
+  before any row is. A row with several faults gets the first of: too many cells, an unknown level,
+  no match, and several public places.
+- Any kind of space around a cell is ignored, and so are spaces outside its quotes.
+- In a new sheet, a path that begins with =, +, - or @ has a space before it, so that a spreadsheet
+  doesn't take it for a formula.
+- `--sheet` may be given only once, since the rows of a second sheet would otherwise be lost.
