@@ -3,7 +3,11 @@
 import ./shapes { Position, Shape }
 import ./sharing { Level }
 
-pub data HeritageMap { places: List<Place> = [], folders: List<Folder> = [] }
+pub data HeritageMap {
+  places: List<Place> = [],
+  folders: List<Folder> = [],
+  paths: List<Text> = [],  // one for each place and folder, in the map's order
+}
 
 // What staff wrote on a place or a folder, as plain text.
 pub data Label {

@@ -83,11 +83,14 @@ fn read_children(
         label = read_label(element, parent_path)
         refuse_unread_fields(element, label.path, :folder)
         levels = enclosing + read_levels(element, label.path)
+        map.paths.push(label.path)
         map.folders.push(Folder { label, levels })
         read_children(edit map, element, label.path, levels, is_misplaced)
       }
       :place => {
-        map.places.push(read_place(element, parent_path, enclosing, is_misplaced))
+        place = read_place(element, parent_path, enclosing, is_misplaced)
+        map.paths.push(place.label.path)
+        map.places.push(place)
         read_children(edit map, element, parent_path, [:withheld], is_misplaced: true)
       }
 

@@ -1,4 +1,5 @@
 // heritage-map MAP --copy FILE --review FILE
+// heritage-map MAP --new-sheet FILE
 import cli
 import io
 import system
@@ -6,16 +7,22 @@ import ./disclosure
 import ./kml_reader
 import ./kml_writer
 import ./review { Review }
+import ./sheet_writer
 
 // Makes an outside copy of a KML map, with restricted places replaced by coarse areas.
 data Options {
   map: cli.File,
-  shared: cli.File,  // where to write the KML to share
-  review: cli.File,  // where to write the private review
+  shared: cli.File?,     // where to write the KML to share (required without --new-sheet)
+  review: cli.File?,     // where to write the private review (required without --new-sheet)
+  new_sheet: cli.File?,  // only start a CSV sheet of the map's places, in this new file
 }
+  where new_sheet is none or (shared is none and review is none),
+    "--new-sheet can't be used with --copy or --review",
+    new_sheet is not none or shared is not none, "--copy is needed",
+    new_sheet is not none or review is not none, "--review is needed"
 
 Options is cli.Cli {
-  map as "MAP", shared as "--copy FILE", review as "--review FILE"
+  map as "MAP", shared as "--copy FILE", review as "--review FILE", new_sheet as "--new-sheet FILE"
 }
 
 table Exit     | code: u8 {
@@ -29,18 +36,19 @@ type SameFile {}
 
 // The copy is only ever saved after its review, and there's no other way to write a file.
 claim before io.save(_, _, _) { io.save_private returned _ }
-claim never uses files except [files.read, io.save, io.save_private, io.remove]
+claim never uses files except [files.read, io.save, io.save_private, io.save_new_private, io.remove]
 claim never uses io.save except [run]
 claim never uses io.save_private except [run]
 claim never uses io.remove except [run]
+claim never uses io.save_new_private except [start_sheet]
 
 fn run(options: Options) -> Exit {
   // The copy's file only gets the copy, once the review of the same map is in the review's file.
   claim before io.save(path, saved, _) {
-    path == options.shared.path() and any kml_reader.read(_) returned read_map {
+    is_named_by(options.shared, path) and any kml_reader.read(_) returned read_map {
       saved == kml_writer.write(disclosure.disclose(read_map))
         and any io.save_private(private_path, private) returned _ {
-          private_path == options.review.path() and private == Review.of(read_map).report()
+          is_named_by(options.review, private_path) and private == Review.of(read_map).report()
         }
     }
   }
@@ -55,8 +63,9 @@ fn run(options: Options) -> Exit {
     any kml_reader.read(_) returned read_map { Review.of(read_map).finding_count() == 0 }
   }
 
-  (map_path, copy_path, review_path) =
-    (options.map.path(), options.shared.path(), options.review.path())
+  (some(copy_file), some(review_file)) =
+    (options.shared, options.review) else panic("without --new-sheet, Options has both")
+  (map_path, copy_path, review_path) = (options.map.path(), copy_file.path(), review_file.path())
   if io.is_same_file(map_path, copy_path)
       or io.is_same_file(map_path, review_path)
       or io.is_same_file(copy_path, review_path) {
@@ -80,10 +89,29 @@ fn run(options: Options) -> Exit {
   if review.finding_count() == 0 { :ready } else { :needs_review }
 }
 
+spec fn is_named_by(option: cli.File?, path: Path) -> Bool {
+  option is some(file) and path == file.path()
+}
+
 spec fn is_not_the_map(options: Options, path: Path) -> Bool {
   any io.is_same_file(first, second) returned is_same {
     first == options.map.path() and second == path and not is_same
   }
+}
+
+fn start_sheet(map_path: Path, sheet_path: Path) -> Exit {
+  // The save refuses an existing file too, but only once the map has been accepted.
+  if io.exists(sheet_path) { fail io.error(sheet_path, :exists) }
+
+  rows = sheet_writer.rows(kml_reader.read(io.read(map_path)))
+  io.save_new_private(sheet_path, sheet_writer.write(rows))
+  Console.print("Rows: {rows.size}.")
+  :ready
+}
+
+fn carry_out(options: Options) -> Exit {
+  new_sheet = options.new_sheet else return run(options)
+  start_sheet(options.map.path(), new_sheet.path())
 }
 
 fn report(exit: Exit, message: Str) -> u8 {
@@ -92,7 +120,7 @@ fn report(exit: Exit, message: Str) -> u8 {
 
 fn main() -> u8 {
   options = cli.read<Options>("heritage-map") catch e { return cli.report(e) }
-  exit = run(options) catch e {
+  exit = carry_out(options) catch e {
     return match e {
       kml_reader.Refusal(refusal) =>
         report(:refused_map, "nothing was written: {refusal.message()}")

@@ -302,3 +302,77 @@ test "a protected place's second name is searched for" with scenarios {
     expect contents("review.txt").count("has the name of Site 4\n") == 2
   })
 }
+
+// A map as Google Earth saves it, with no data fields.
+fn drawn_map() -> Text {
+  visitors = placemark("Overlook", "", description("Near Eagle Rock") + point("-120.45,46.21"))
+    + placemark("Museum, main hall", "", description("Open weekdays") + point("-120.43,46.23"))
+  sites = placemark("Site 4", "", point("-120.511,46.253"))
+    + placemark("Untitled Placemark", "", point("-120.611,46.353"))
+    + placemark("Untitled Placemark", "", point("-120.711,46.453"))
+  document(folder("Visitors", "", visitors) + folder("Sites", "", sites))
+}
+
+fn document(body: Str) -> Text { kml("<Document><name>Map</name>{body}</Document>") }
+
+const start = "map.kml --new-sheet sheet.csv"
+
+test "a new sheet has a row for each path" with scenarios {
+  with_tool(() => {
+    write_file("map.kml", drawn_map())
+    expect run_command(start) == CommandResult { stdout: "Rows: 7.\n" }
+    expect scenarios.read_file_bytes("sheet.csv") is some([0xef, 0xbb, 0xbf, ..])
+    expect contents("sheet.csv").lines() == [
+      "place,sharing,other names,kind",
+      "Map,,,folder",
+      "Map / Visitors,,,folder",
+      "Map / Visitors / Overlook,,,place",
+      `"Map / Visitors / Museum, main hall",,,place`,
+      "Map / Sites,,,folder",
+      "Map / Sites / Site 4,,,place",
+      "Map / Sites / Untitled Placemark,,,several",
+    ]
+  })
+}
+
+test "a new sheet never replaces a file" with scenarios {
+  with_tool(() => {
+    map = each(office_map(), "<gpx/>")
+    write_file("map.kml", map)
+    write_file("sheet.csv", "a week's work")
+    name = each("sheet.csv", "map.kml")
+    expect run_command("map.kml --new-sheet {name}")
+      == CommandResult { exit_code: 2, stderr: "heritage-map: \"{name}\": it already exists\n" }
+    expect contents("sheet.csv") == "a week's work" and contents("map.kml") == map
+  })
+}
+
+test "a map that's refused gets no new sheet" with scenarios {
+  with_tool(() => {
+    write_file("map.kml", "<gpx/>")
+    stderr = "heritage-map: nothing was written: this isn't a KML map\n"
+    expect run_command(start) == CommandResult { exit_code: 1, stderr }
+    expect read_file("sheet.csv") is none
+  })
+}
+
+test "a run makes either a new sheet, or a copy and its review" with scenarios {
+  mixed = "--new-sheet can't be used with --copy or --review"
+  (arguments, problem) = each(
+    ("{start} --copy copy.kml", mixed),
+    ("{start} --review review.txt", mixed),
+    ("{share} --new-sheet sheet.csv", mixed),
+    ("map.kml", "--copy is needed"),
+    ("map.kml --review review.txt", "--copy is needed"),
+    ("map.kml --copy copy.kml", "--review is needed"),
+  )
+  with_tool(() => {
+    expect run_command(arguments)
+      == CommandResult { exit_code: 2, stderr: "heritage-map: {problem} (see --help)\n" }
+    expect ["sheet.csv", "copy.kml", "review.txt"].all(name => read_file(name) is none)
+  })
+}
+
+test "whatever fails, a new sheet is whole or absent" with scenarios {
+  with_tool(() => check_all_or_nothing(start))
+}

@@ -30,3 +30,11 @@ cmp map.kml original.kml
 ln -s new.kml link.txt
 exits_with 2 map.kml --copy new.kml --review link.txt
 test ! -e new.kml
+
+# A new sheet is private, and isn't written through a link.
+exits_with 0 map.kml --new-sheet sheet.csv
+test "$(ls -l sheet.csv | cut -c 1-10)" = "-rw-------"
+exits_with 2 map.kml --new-sheet link.kml
+cmp map.kml original.kml
+exits_with 2 map.kml --new-sheet link.txt
+test ! -e new.kml
