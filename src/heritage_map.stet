@@ -15,7 +15,8 @@ pub data Label {
   name: Text = "",
   description: Text = "",
 
-  // KML allows only one of each, so any more are never shared. But they're just as secret.
+  // KML allows only one of each, so any more are never shared, and nor are the sheet's names. But
+  // they're just as secret.
   other_names: List<Text> = [],
   other_descriptions: List<Text> = [],
 }

@@ -1,4 +1,4 @@
-// Reads the office's KML map into places and folders.
+// Reads the office's KML map into places and folders, with the levels and names from its sheet.
 import html
 import html/editing
 import ./element_tree { Element, ElementTree }
@@ -7,6 +7,7 @@ import ./heritage_map { Folder, HeritageMap, Label, Place }
 import ./kml_shapes { kml_tag }
 import ./plain_text { Prose }
 import ./sharing { Level }
+import ./sheet { Sheet }
 
 pub type Refusal =
   | zipped
@@ -35,7 +36,7 @@ pub fn Refusal.message(self) -> Text {
   }
 }
 
-pub fn read(source: [u8]) -> HeritageMap {
+pub fn read(source: [u8], sheet: Sheet = Sheet.of([])) -> HeritageMap {
   claim if succeeds {
     every place in result.places { stays_on_the_grid(place) }
   }
@@ -45,7 +46,7 @@ pub fn read(source: [u8]) -> HeritageMap {
   if kml_tag(root) != "kml" { fail Refusal.not_kml }
 
   var map = HeritageMap {}
-  read_children(edit map, root, "", [], is_misplaced: false)
+  read_children(edit map, root, sheet, "", [], is_misplaced: false)
   map
 }
 
@@ -69,6 +70,7 @@ table role(tag: Str) -> Role {
 fn read_children(
   edit map: HeritageMap,
   parent: Element,
+  sheet: Sheet,
   parent_path: Str,
   enclosing: [Level],
   is_misplaced: Bool,
@@ -80,32 +82,39 @@ fn read_children(
   for element in parent.children {
     match role(kml_tag(element)) {
       :folder => {
-        label = read_label(element, parent_path)
+        label = read_label(element, sheet, parent_path)
         refuse_unread_fields(element, label.path, :folder)
-        levels = enclosing + read_levels(element, label.path)
+        levels = enclosing + read_levels(element, sheet, label.path)
         map.paths.push(label.path)
         map.folders.push(Folder { label, levels })
-        read_children(edit map, element, label.path, levels, is_misplaced)
+        read_children(edit map, element, sheet, label.path, levels, is_misplaced)
       }
       :place => {
-        place = read_place(element, parent_path, enclosing, is_misplaced)
+        place = read_place(element, sheet, parent_path, enclosing, is_misplaced)
         map.paths.push(place.label.path)
         map.places.push(place)
-        read_children(edit map, element, parent_path, [:withheld], is_misplaced: true)
+        read_children(edit map, element, sheet, parent_path, [:withheld], is_misplaced: true)
       }
 
       // A place in anything but a folder, such as a tour's update, isn't on the map that staff see.
-      :other => read_children(edit map, element, parent_path, [:withheld], is_misplaced: true)
+      :other =>
+        read_children(edit map, element, sheet, parent_path, [:withheld], is_misplaced: true)
     }
   }
 }
 
-fn read_place(element: Element, parent_path: Str, enclosing: [Level], is_misplaced: Bool) -> Place {
+fn read_place(
+  element: Element,
+  sheet: Sheet,
+  parent_path: Str,
+  enclosing: [Level],
+  is_misplaced: Bool,
+) -> Place {
   claim if succeeds { stays_on_the_grid(result) }
 
-  label = read_label(element, parent_path)
+  label = read_label(element, sheet, parent_path)
   shapes = kml_shapes.shapes_in(element) catch _ { fail Refusal.bad_coordinates(label.path) }
-  own_levels = read_levels(element, label.path)
+  own_levels = read_levels(element, sheet, label.path)
   place = Place { label, own_levels, enclosing_levels: enclosing, shapes, is_misplaced }
 
   // The review lists a place with no shape, but part of one would go missing unnoticed.
@@ -123,7 +132,7 @@ fn read_place(element: Element, parent_path: Str, enclosing: [Level], is_misplac
   place
 }
 
-fn read_label(element: Element, parent_path: Str) -> Label {
+fn read_label(element: Element, sheet: Sheet, parent_path: Str) -> Label {
   var names = List<Text>(), descriptions = List<Text>()
   for child in element.children {
     match kml_tag(child) {
@@ -137,7 +146,8 @@ fn read_label(element: Element, parent_path: Str) -> Label {
   description = if descriptions.is_empty() { "" } else { descriptions.remove(0) }
   shown = if name.is_empty() { "(no name)" } else { name }
   path = if parent_path.is_empty() { shown } else { "{parent_path} / {shown}" }
-  Label { path, name, description, other_names: names, other_descriptions: descriptions }
+  other_names = names + sheet.names_for(path)
+  Label { path, name, description, other_names, other_descriptions: descriptions }
 }
 
 // All the text, at any depth, since the search would miss a name that was only partly read.
@@ -171,8 +181,8 @@ fn inner_html(element: Element) -> Text {
 }
 
 // A misspelled level is refused, since ignoring one on a folder could expose what's in it.
-fn read_levels(feature: Element, path: Str) -> List<Level> {
-  var levels = List<Level>()
+fn read_levels(feature: Element, sheet: Sheet, path: Str) -> List<Level> {
+  var levels = sheet.levels_for(path)
   for fields in feature.children {
     if kml_tag(fields) != "ExtendedData" { continue }
     for value in sharing_values(fields) {
