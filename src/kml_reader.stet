@@ -7,7 +7,7 @@ import ./heritage_map { Folder, HeritageMap, Label, Place }
 import ./kml_shapes { kml_tag }
 import ./plain_text { Prose }
 import ./sharing { Level }
-import ./sheet { Sheet }
+import ./sheet { BadRow, Sheet }
 
 pub type Refusal =
   | zipped
@@ -18,6 +18,7 @@ pub type Refusal =
   | bad_coordinates(path: Text)
   | stray_coordinates(path: Text)
   | crosses_meridian(path: Text)
+  | bad_row(BadRow)
 
 pub fn Refusal.message(self) -> Text {
   match self {
@@ -33,6 +34,7 @@ pub fn Refusal.message(self) -> Text {
     :stray_coordinates(path) =>
       "\"{path}\" has coordinates that aren't in a proper point, line or polygon; redraw it"
     :crosses_meridian(path) => "\"{path}\" crosses the 180th meridian; split it in two there"
+    :bad_row(bad) => bad.message()
   }
 }
 
@@ -47,6 +49,7 @@ pub fn read(source: [u8], sheet: Sheet = Sheet.of([])) -> HeritageMap {
 
   var map = HeritageMap {}
   read_children(edit map, root, sheet, "", [], is_misplaced: false)
+  if sheet.first_bad_row(map) is some(bad) { fail Refusal.bad_row(bad) }
   map
 }
 

@@ -120,15 +120,69 @@ test "levels and names give the same copy and review in the sheet as in the map"
   choices: Choices,
 ) {
   source = map_with(steps, [])
-  paths = kml_reader.read(source).paths
-  if paths.is_empty() { return }
+  plain = kml_reader.read(source)
+  if plain.paths.is_empty() { return }
   rows = List.filled_by(choices.size, at => Row {
     number: at + 2,
-    path: paths[choices[at].target % paths.size],
+    path: plain.paths[choices[at].target % plain.paths.size],
     level: choices[at].level?.name else "",
     other_names: choices[at].names.map(name => "{name.text}"),
   })
 
-  expect outputs(kml_reader.read(source, Sheet.of(rows)))
-    == outputs(kml_reader.read(map_with(steps, rows)))
+  too_open = rows.filter(row => {
+    row.level == "public" and plain.places.count(place => place.label.path == row.path) > 1
+  })
+
+  if too_open.first() is some(row) {
+    expect bad_row(source, rows) == (row.number, :several_public_places)
+  }
+
+  allowed = rows.filter(row => not too_open.has(row))
+  expect outputs(kml_reader.read(source, Sheet.of(allowed)))
+    == outputs(kml_reader.read(map_with(steps, allowed)))
+}
+
+fn bad_row(source: Str, rows: [Row]) -> (Int, Fault)? {
+  _ = kml_reader.read(source, Sheet.of(rows)) catch :bad_row(bad) {
+    return (bad.row.number, bad.fault)
+  }
+
+  none
+}
+
+fn fault_in(body: Str, rows: Str) -> (Int, Fault)? {
+  bad_row(kml(body), sheet_reader.read("place,sharing,other names\n{rows}"))
+}
+
+fn faulty_rows() -> (Text, Fault) {
+  each(
+    ("a,public,,", Fault.extra_cells),
+    ("gone,,,withheld", Fault.extra_cells),
+    ("a,witheld", Fault.unknown_level),
+    ("gone,secret", Fault.unknown_level),
+    ("gone,withheld", Fault.no_match),
+    ("gone,,Eagle Rock", Fault.no_match),
+    ("A,withheld", Fault.no_match),
+    (",withheld", Fault.no_match),
+    ("twin,PUBLIC", Fault.several_public_places),
+  )
+}
+
+test "the earliest bad row is refused, whatever is wrong with it or with a later one" {
+  body = placemark("a", "") + placemark("twin", "") + placemark("twin", "withheld")
+  ((first, fault), (later, _)) = (faulty_rows(), faulty_rows())
+  expect fault_in(body, "a,public\n\n{first}\n{later}") == (4, fault)
+}
+
+test "a row that sets nothing needn't match" {
+  expect fault_in(placemark("a", ""), "gone\ngone,,\ngone, , ; \n,,") is none
+}
+
+test "a public row may match folders beside its one place, but no other kind of place" {
+  body = folder("a", "", placemark("b", "")) + folder("a", "", "") + placemark("a", "")
+  expect levels(body, "a,public") == [:withheld, :public]
+
+  other =
+    each("<GroundOverlay><name>a</name></GroundOverlay>", "<Update>{placemark("a", "")}</Update>")
+  expect fault_in(body + other, "a,public") == (2, :several_public_places)
 }
