@@ -76,4 +76,4 @@
 - Any kind of space around a cell is ignored, and so are spaces outside its quotes.
 - In a new sheet, a path that begins with =, +, - or @ has a space before it, so that a spreadsheet
   doesn't take it for a formula.
-- `--sheet` may be given only once, since the rows of a second sheet would otherwise be lost.
+- With `--sheet`, no option may be given twice, since one of two sheets would otherwise be ignored.

@@ -1,4 +1,4 @@
-// heritage-map MAP --copy FILE --review FILE
+// heritage-map MAP --copy FILE --review FILE [--sheet FILE]
 // heritage-map MAP --new-sheet FILE
 import cli
 import io
@@ -7,6 +7,8 @@ import ./disclosure
 import ./kml_reader
 import ./kml_writer
 import ./review { Review }
+import ./sheet { Sheet }
+import ./sheet_reader
 import ./sheet_writer
 
 // Makes an outside copy of a KML map, with restricted places replaced by coarse areas.
@@ -14,25 +16,31 @@ data Options {
   map: cli.File,
   shared: cli.File?,     // where to write the KML to share (required without --new-sheet)
   review: cli.File?,     // where to write the private review (required without --new-sheet)
+  sheet: cli.File?,      // a CSV sheet of levels and other names
   new_sheet: cli.File?,  // only start a CSV sheet of the map's places, in this new file
 }
-  where new_sheet is none or (shared is none and review is none),
-    "--new-sheet can't be used with --copy or --review",
+  where new_sheet is none or (shared is none and review is none and sheet is none),
+    "--new-sheet can't be used with --copy, --review or --sheet",
     new_sheet is not none or shared is not none, "--copy is needed",
     new_sheet is not none or review is not none, "--review is needed"
 
 Options is cli.Cli {
-  map as "MAP", shared as "--copy FILE", review as "--review FILE", new_sheet as "--new-sheet FILE"
+  map as "MAP",
+  shared as "--copy FILE",
+  review as "--review FILE",
+  sheet as "--sheet FILE",
+  new_sheet as "--new-sheet FILE"
 }
 
 table Exit     | code: u8 {
   ready        | 0
-  refused_map  | 1
+  refused      | 1
   failed       | 2
   needs_review | 3
 }
 
 type SameFile {}
+type SheetIsOutput {}
 
 // The copy is only ever saved after its review, and there's no other way to write a file.
 claim before io.save(_, _, _) { io.save_private returned _ }
@@ -45,7 +53,7 @@ claim never uses io.save_new_private except [start_sheet]
 fn run(options: Options) -> Exit {
   // The copy's file only gets the copy, once the review of the same map is in the review's file.
   claim before io.save(path, saved, _) {
-    is_named_by(options.shared, path) and any kml_reader.read(_) returned read_map {
+    is_named_by(options.shared, path) and any kml_reader.read(_, _) returned read_map {
       saved == kml_writer.write(disclosure.disclose(read_map))
         and any io.save_private(private_path, private) returned _ {
           is_named_by(options.review, private_path) and private == Review.of(read_map).report()
@@ -60,7 +68,7 @@ fn run(options: Options) -> Exit {
 
   // Staff are only told that the copy is ready if the review found nothing.
   claim if succeeds and result == :ready {
-    any kml_reader.read(_) returned read_map { Review.of(read_map).finding_count() == 0 }
+    any kml_reader.read(_, _) returned read_map { Review.of(read_map).finding_count() == 0 }
   }
 
   (some(copy_file), some(review_file)) =
@@ -72,7 +80,17 @@ fn run(options: Options) -> Exit {
     fail SameFile {}
   }
 
-  map = kml_reader.read(io.read(map_path))
+  source = io.read(map_path)
+  var rows = List<sheet.Row>()
+  if options.sheet is some(file) {
+    if io.is_same_file(file.path(), copy_path) or io.is_same_file(file.path(), review_path) {
+      fail SheetIsOutput {}
+    }
+
+    rows = sheet_reader.read(io.read(file.path()))
+  }
+
+  map = kml_reader.read(source, Sheet.of(rows))
   shared = kml_writer.write(disclosure.disclose(map))
   review = Review.of(map)
   io.save_private(review_path, review.report())
@@ -114,16 +132,26 @@ fn carry_out(options: Options) -> Exit {
   start_sheet(options.map.path(), new_sheet.path())
 }
 
+fn read_options() -> Options {
+  options = cli.read<Options>("heritage-map")
+  if options.sheet is none { return options }
+
+  // Of two sheets only the last would be used, and the other's rows would be lost.
+  cli.read<Options>("heritage-map", reject_repeats: true)
+}
+
 fn report(exit: Exit, message: Str) -> u8 {
   io.report(exit.code, "heritage-map: {system.unquoted_line(message)}")
 }
 
 fn main() -> u8 {
-  options = cli.read<Options>("heritage-map") catch e { return cli.report(e) }
+  options = read_options() catch e { return cli.report(e) }
   exit = carry_out(options) catch e {
     return match e {
-      kml_reader.Refusal(refusal) =>
-        report(:refused_map, "nothing was written: {refusal.message()}")
+      kml_reader.Refusal(refusal) => report(:refused, "nothing was written: {refusal.message()}")
+      sheet_reader.Refusal(refusal) => report(:refused, "nothing was written: {refusal.message()}")
+      SheetIsOutput(_) =>
+        report(:failed, "the sheet can't be the same file as the copy or the review")
       SameFile(_) =>
         report(:failed, "the map, the copy and the review must be three different files")
       io.Error(error) => report(:failed, "{error}")

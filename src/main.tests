@@ -357,10 +357,12 @@ test "a map that's refused gets no new sheet" with scenarios {
 }
 
 test "a run makes either a new sheet, or a copy and its review" with scenarios {
-  mixed = "--new-sheet can't be used with --copy or --review"
+  mixed = "--new-sheet can't be used with --copy, --review or --sheet"
   (arguments, problem) = each(
     ("{start} --copy copy.kml", mixed),
     ("{start} --review review.txt", mixed),
+    ("{start} --sheet other.csv", mixed),
+    ("{share} --sheet a.csv --sheet b.csv", "--sheet was given twice"),
     ("{share} --new-sheet sheet.csv", mixed),
     ("map.kml", "--copy is needed"),
     ("map.kml --review review.txt", "--copy is needed"),
@@ -375,4 +377,145 @@ test "a run makes either a new sheet, or a copy and its review" with scenarios {
 
 test "whatever fails, a new sheet is whole or absent" with scenarios {
   with_tool(() => check_all_or_nothing(start))
+}
+
+const share_with_sheet = "{share} --sheet sheet.csv"
+const heading = "place,sharing,other names\n"
+
+test "an untouched new sheet changes nothing" with scenarios {
+  with_tool(() => {
+    write_file("map.kml", drawn_map())
+    stdout = "Places: 0 public, 0 restricted, 5 withheld. 5 items to review.\n"
+    expect run_command(share) == CommandResult { exit_code: 3, stdout }
+    without_sheet = (contents("copy.kml"), contents("review.txt"))
+
+    expect run_command(start).exit_code == 0
+    expect run_command(share_with_sheet) == CommandResult { exit_code: 3, stdout }
+    expect (contents("copy.kml"), contents("review.txt")) == without_sheet
+  })
+}
+
+test "a sheet sets levels, and its other names are searched for" with scenarios {
+  rows: List<Text> = [
+    "\u{feff}Sharing,notes,Other Names,Place",
+    "public,,,Map / Visitors / Overlook",
+    ` Public ,checked in May,,"Map / Visitors / Museum, main hall"`,
+    "restricted,,45KI123; Eagle Rock (north face),Map / Sites / Site 4",
+    "restricted,,,Map / Sites / Untitled Placemark",
+  ]
+  with_tool(() => {
+    write_file("map.kml", drawn_map())
+    write_file("sheet.csv", rows.join("\r\n") + "\r\n")
+    stdout = "Places: 2 public, 3 restricted, 0 withheld. 1 item to review.\n"
+    expect run_command(share_with_sheet) == CommandResult { exit_code: 3, stdout }
+    expect copied_descriptions() == ["", "Open weekdays"]
+    expect not contents("copy.kml").contains("Eagle Rock")
+    expect contents("review.txt").ends_with("has the name of Map / Sites / Site 4\n")
+  })
+}
+
+test "a sheet's levels count along with the map's" with scenarios {
+  body = placemark("Museum", "", description("Also called the Longhouse") + point("-120.43,46.23"))
+    + placemark("Heron Spring", "restricted", point("-120.511,46.253"))
+    + placemark("Ford", "", point("-120.551,46.283"))
+    + folder("Graves", "", placemark("Marker", "public", point("-120.611,46.353")))
+    + folder("Camps", "", placemark("Elk Camp", "", point("-120.711,46.453")))
+  rows = """
+    Map / Museum,public,Longhouse
+    Map / Heron Spring,public
+    Map / Ford,restricted,
+    Map / Ford,public,
+    Map / Graves,withheld,
+    Map / Camps,restricted,
+    Map / Deleted place,,
+    """
+  with_tool(() => {
+    write_file("map.kml", document(body))
+    write_file("sheet.csv", "{heading}{rows}\n")
+    stdout = "Places: 1 public, 2 restricted, 2 withheld. 1 item to review.\n"
+    expect run_command(share_with_sheet) == CommandResult { exit_code: 3, stdout }
+    expect copied_descriptions() == ["Also called the Longhouse"]
+    expect contents("review.txt").ends_with("\n- Map / Camps / Elk Camp\n")
+  })
+}
+
+fn expect_refusal(map: Str, sheet_csv: [u8], problem: Str) {
+  write_file("map.kml", map)
+  write_file("sheet.csv", sheet_csv)
+  expect run_command(share_with_sheet)
+    == CommandResult { exit_code: 1, stderr: "heritage-map: nothing was written: {problem}\n" }
+  expect read_file("copy.kml") is none and read_file("review.txt") is none
+}
+
+test "a withheld folder that's been renamed stops the run" with scenarios {
+  with_tool(
+    () => expect_refusal(
+      document(folder("Burials", "", placemark("Marker", "", point("-120.611,46.353")))),
+      "{heading}Map / Burials / Marker,public,\n\nMap / Graves,withheld,\n",
+      `row 4 of the sheet, "Map / Graves", matches no place or folder; `
+        + "correct its path, or delete it if that's gone from the map",
+    )
+  )
+}
+
+test "each other kind of bad row says where it is and what to mend" with scenarios {
+  (path, rest, problem) = each(
+    (
+      "Map / Sites / Untitled Placemark",
+      "public,",
+      "is public, but matches more than one place; give each its own name in the map",
+    ),
+    ("Map / Sites", "secret", `has the sharing level "secret"; use public, restricted or withheld`),
+    (
+      "Map / Visitors / Museum",
+      " main hall,public,",
+      "has more cells than the heading; remove them, or put quotes around any cell that has a comma",
+    ),
+  )
+  with_tool(
+    () => expect_refusal(
+      drawn_map(),
+      "{heading}Map / Visitors / Overlook,public,\n{path},{rest}\n",
+      "row 3 of the sheet, \"{path}\", {problem}",
+    )
+  )
+}
+
+test "a sheet that can't be read as one says how to save it" with scenarios {
+  (source, problem) = each(
+    (concat([heading, [0xe9]]), `the sheet isn't UTF-8; save it as "CSV UTF-8"`),
+    (concat([heading, "\"Map"]), `the sheet isn't CSV, at line 2; save it as "CSV UTF-8"`),
+    (
+      concat(["place,sharing"]),
+      `the sheet's first row must have the column "other names" just once; `
+        + "head it place,sharing,other names",
+    ),
+  )
+  with_tool(() => expect_refusal(drawn_map(), source, problem))
+}
+
+test "a line that the sheet restricts can't cross the 180th meridian" with scenarios {
+  across = "<LineString><coordinates>179.9,51.5 -179.9,51.6</coordinates></LineString>"
+  with_tool(
+    () => expect_refusal(
+      document(placemark("Canoe route", "", across)),
+      "{heading}Map / Canoe route,restricted,\n",
+      `"Map / Canoe route" crosses the 180th meridian; split it in two there`,
+    )
+  )
+}
+
+test "the sheet is never overwritten, and nothing is written without it" with scenarios {
+  with_tool(() => {
+    write_file("sheet.csv", heading)
+    arguments = each(
+      "--copy ./sheet.csv --review review.txt --sheet sheet.csv",
+      "--copy copy.kml --review ./sheet.csv --sheet sheet.csv",
+      "--copy copy.kml --review review.txt --sheet missing.csv",
+      "--copy copy.kml --review review.txt --sheet copy.kml",
+    )
+    expect run_command("map.kml {arguments}").exit_code == 2
+    expect contents("sheet.csv") == heading
+    expect read_file("copy.kml") is none and read_file("review.txt") is none
+  })
 }

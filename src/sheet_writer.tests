@@ -1,5 +1,7 @@
 import ./kml_reader
 import ./samples { folder, kml, placemark }
+import ./sheet { Sheet }
+import ./sheet_reader
 
 fn new_rows(body: Str) -> List<Text> {
   write(rows(kml_reader.read(kml(body)))).lines()[1..].map(line => line)
@@ -39,4 +41,35 @@ test "no path is written as a formula" {
 
 test "an empty map has just the heading" {
   expect write(rows(HeritageMap {})) == "\u{feff}place,sharing,other names,kind\r\n"
+}
+
+table Awkward | xml: Str {
+  letter      | "a"
+  space       | " "
+  no_break    | "\u{a0}"
+  line        | "\n"
+  comma       | ","
+  quote       | "\""
+  apostrophe  | "'"
+  equals      | "="
+  minus       | "-"
+  semicolon   | ";"
+  slash       | " / "
+  mark        | "\u{feff}"
+  direction   | "\u{200e}"
+  ampersand   | "&amp;"
+}
+
+test "a level in any row of a new sheet reaches the place that it was written for" (
+  names: List<List<Awkward>>,
+) {
+  source = kml(names.map(name => placemark(name.map(part => part.xml).join(""), "")).join(""))
+  blank = rows(kml_reader.read(source))
+  filled = sheet_reader.read(
+    write(blank)
+      .replace(",,,place\r\n", ",restricted\r\n")
+      .replace(",,,several\r\n", ",restricted\r\n")
+  )
+  expect filled.map(row => row.path) == blank.map(row => row.path)
+  expect kml_reader.read(source, Sheet.of(filled)).places.all(place => place.level() == :restricted)
 }

@@ -38,3 +38,11 @@ exits_with 2 map.kml --new-sheet link.kml
 cmp map.kml original.kml
 exits_with 2 map.kml --new-sheet link.txt
 test ! -e new.kml
+
+# Nor can a link make an output overwrite the sheet.
+cp sheet.csv original.csv
+ln -s sheet.csv link.csv
+exits_with 2 map.kml --copy shared.kml --review link.csv --sheet sheet.csv
+exits_with 2 map.kml --copy sheet.csv --review review.txt --sheet link.csv
+cmp sheet.csv original.csv
+exits_with 3 map.kml --copy shared.kml --review review.txt --sheet link.csv
