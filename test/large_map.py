@@ -3,9 +3,11 @@
 
 To time a larger map, pass the number of places.
 """
+import csv
 import math
 import os
 import random
+import re
 import subprocess
 import sys
 from collections import defaultdict
@@ -61,6 +63,27 @@ def share(name, seed):
         return restricted, copy.read(), review.read()
 
 
+def share_by_sheet(name):
+    """Moves the map's levels to a new sheet, as staff would fill it in."""
+    with open(f"{name}.kml") as marked, open("drawn.kml", "w") as drawn:
+        source = marked.read()
+        drawn.write(re.sub("<ExtendedData>.*?</ExtendedData>", "", source))
+    levels = re.findall("<value>(.*?)</value>", source)
+
+    subprocess.run([os.environ["PROGRAM"], "drawn.kml", "--new-sheet", "sheet.csv"], check=True)
+    with open("sheet.csv", encoding="utf-8-sig", newline="") as sheet:
+        heading, document, *places = csv.reader(sheet)
+    for row, level in zip(places, levels, strict=True):
+        row[1] = level
+    with open("sheet.csv", "w", encoding="utf-8-sig", newline="") as sheet:
+        csv.writer(sheet).writerows([heading, document, *places])
+
+    arguments = ["drawn.kml", "--copy", "copy.kml", "--review", "review.txt", "--sheet", "sheet.csv"]
+    assert subprocess.run([os.environ["PROGRAM"], *arguments]).returncode == 3
+    with open("copy.kml") as copy, open("review.txt") as review:
+        return copy.read(), review.read()
+
+
 def squares_in(folder):
     walls = defaultdict(list)
     for ring in folder.iter(f"{KML}coordinates"):
@@ -77,6 +100,7 @@ def squares_in(folder):
 
 restricted, copy, review = share("first", 1)
 assert share("moved", 2)[1] == copy
+assert share_by_sheet("first") == (copy, review)
 assert "sacred" not in copy.lower()
 assert review.count("has the name of") == len(range(0, PLACES, 300))
 
