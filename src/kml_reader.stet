@@ -43,6 +43,22 @@ pub fn read(source: [u8], sheet: Sheet = Sheet.of([])) -> HeritageMap {
     every place in result.places { stays_on_the_grid(place) }
   }
 
+  // Each row is applied to all that has its path, and none is left with nothing to apply to.
+  claim if succeeds {
+    has_its_rows(result, sheet) and every row in sheet.rows { row.fits(result) }
+  }
+
+  // The harm: a place is exposed, though staff have protected it in the sheet.
+  claim if succeeds {
+    every place in result.places {
+      every row in sheet.rows {
+        if row.path == place.label.path and sharing.parse_level(row.level) is some(level) {
+          place.level().strictness >= level.strictness
+        }
+      }
+    }
+  }
+
   if source.starts_with("PK") { fail Refusal.zipped }
   root = ElementTree.parse(source) catch e { fail Refusal.not_xml(e.reason) }
   if kml_tag(root) != "kml" { fail Refusal.not_kml }
@@ -57,6 +73,11 @@ pub fn read(source: [u8], sheet: Sheet = Sheet.of([])) -> HeritageMap {
 spec fn stays_on_the_grid(place: Place) -> Bool {
   place.level() != :restricted
     or every shape in place.shapes { not geometry.has_long_stretch(shape) }
+}
+
+spec fn has_its_rows(map: HeritageMap, sheet: Sheet) -> Bool {
+  (every place in map.places { sheet.is_applied_to(place.label, place.own_levels) })
+    and every folder in map.folders { sheet.is_applied_to(folder.label, folder.levels) }
 }
 
 type Role = folder | place | other
@@ -82,12 +103,15 @@ fn read_children(
     every place in map.places { stays_on_the_grid(place) }
   }
 
+  claim if has_its_rows(old map, sheet) { has_its_rows(map, sheet) }
+
   for element in parent.children {
     match role(kml_tag(element)) {
       :folder => {
         label = read_label(element, sheet, parent_path)
         refuse_unread_fields(element, label.path, :folder)
         levels = enclosing + read_levels(element, sheet, label.path)
+        prove sheet.is_applied_to(label, levels)
         map.paths.push(label.path)
         map.folders.push(Folder { label, levels })
         read_children(edit map, element, sheet, label.path, levels, is_misplaced)
@@ -114,6 +138,7 @@ fn read_place(
   is_misplaced: Bool,
 ) -> Place {
   claim if succeeds { stays_on_the_grid(result) }
+  claim if succeeds { sheet.is_applied_to(result.label, result.own_levels) }
 
   label = read_label(element, sheet, parent_path)
   shapes = kml_shapes.shapes_in(element) catch _ { fail Refusal.bad_coordinates(label.path) }
@@ -136,6 +161,8 @@ fn read_place(
 }
 
 fn read_label(element: Element, sheet: Sheet, parent_path: Str) -> Label {
+  claim every name in sheet.names_for(result.path) { result.other_names.has(name) }
+
   var names = List<Text>(), descriptions = List<Text>()
   for child in element.children {
     match kml_tag(child) {
@@ -185,6 +212,10 @@ fn inner_html(element: Element) -> Text {
 
 // A misspelled level is refused, since ignoring one on a folder could expose what's in it.
 fn read_levels(feature: Element, sheet: Sheet, path: Str) -> List<Level> {
+  claim if succeeds {
+    every level in sheet.levels_for(path) { result.has(level) }
+  }
+
   var levels = sheet.levels_for(path)
   for fields in feature.children {
     if kml_tag(fields) != "ExtendedData" { continue }

@@ -66,6 +66,20 @@ fn run(options: Options) -> Exit {
   claim before io.save_private(path, _) { is_not_the_map(options, path) }
   claim before io.remove(path, _) { is_not_the_map(options, path) }
 
+  // Nor until it has said that it isn't the office's sheet.
+  claim before io.save(path, _, _) { is_not_the_sheet(options, path) }
+  claim before io.save_private(path, _) { is_not_the_sheet(options, path) }
+  claim before io.remove(path, _) { is_not_the_sheet(options, path) }
+
+  // If there's a sheet, the map is only ever read with all its rows.
+  claim before kml_reader.read(_, used) {
+    if options.sheet is none {
+      used.rows.is_empty()
+    } else {
+      any sheet_reader.read(_) returned read_rows { used.rows == read_rows }
+    }
+  }
+
   // Staff are only told that the copy is ready if the review found nothing.
   claim if succeeds and result == :ready {
     any kml_reader.read(_, _) returned read_map { Review.of(read_map).finding_count() == 0 }
@@ -114,6 +128,12 @@ spec fn is_named_by(option: cli.File?, path: Path) -> Bool {
 spec fn is_not_the_map(options: Options, path: Path) -> Bool {
   any io.is_same_file(first, second) returned is_same {
     first == options.map.path() and second == path and not is_same
+  }
+}
+
+spec fn is_not_the_sheet(options: Options, path: Path) -> Bool {
+  options.sheet is none or any io.is_same_file(first, second) returned is_same {
+    is_named_by(options.sheet, first) and second == path and not is_same
   }
 }
 

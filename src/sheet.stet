@@ -1,5 +1,5 @@
 // The levels and other names that staff keep in a spreadsheet, beside the map.
-import ./heritage_map { HeritageMap }
+import ./heritage_map { HeritageMap, Label }
 import ./sharing { Level }
 
 pub data Row {
@@ -16,10 +16,47 @@ pub type Sheet {
   levels: Map<Text, List<Level>>,
   names: Map<Text, List<Text>>,
 }
+  claim are_levels_of(@rows, @levels)
+  claim are_names_of(@rows, @names)
+
+spec fn are_levels_of(rows: [Row], levels: Map<Text, List<Level>>) -> Bool {
+  every path: Text, level: Level {
+    (levels.get(path) is some(found) and found.has(level)) == gives_level(rows, path, level)
+  }
+}
+
+spec fn are_names_of(rows: [Row], names: Map<Text, List<Text>>) -> Bool {
+  every path: Text, name: Text {
+    (names.get(path) is some(found) and found.has(name)) == gives_name(rows, path, name)
+  }
+}
+
+spec fn gives_level(rows: [Row], path: Str, level: Level) -> Bool {
+  any row in rows { row.path == path and sharing.parse_level(row.level) == level }
+}
+
+spec fn gives_name(rows: [Row], path: Str, name: Str) -> Bool {
+  any row in rows { row.path == path and row.other_names.has(name) }
+}
+
+// A place or a folder has the level and the names of every row for its path.
+pub spec fn Sheet.is_applied_to(self, label: Label, levels: [Level]) -> Bool {
+  every row in @rows {
+    if row.path == label.path {
+      (if sharing.parse_level(row.level) is some(level) { levels.has(level) })
+        and every name in row.other_names { label.other_names.has(name) }
+    }
+  }
+}
 
 pub fn Sheet.of(take rows: List<Row>) -> Sheet {
+  claim result.rows == old rows
+
   var levels = Map<Text, List<Level>>(), names = Map<Text, List<Text>>()
-  for row in rows {
+  for at, row in rows {
+    invariant are_levels_of(rows[..at], levels)
+    invariant are_names_of(rows[..at], names)
+
     if sharing.parse_level(row.level) is some(level) {
       levels.get_or_insert(row.path, []).push_unique(level)
     }
@@ -30,9 +67,17 @@ pub fn Sheet.of(take rows: List<Row>) -> Sheet {
   Sheet { rows, levels, names }
 }
 
-pub fn Sheet.levels_for(self, path: Str) -> List<Level> { @levels.get(path) else [] }
+pub fn Sheet.levels_for(self, path: Str) -> List<Level> {
+  claim every level: Level { result.has(level) == gives_level(@rows, path, level) }
 
-pub fn Sheet.names_for(self, path: Str) -> List<Text> { @names.get(path) else [] }
+  @levels.get(path) else []
+}
+
+pub fn Sheet.names_for(self, path: Str) -> List<Text> {
+  claim every name: Text { result.has(name) == gives_name(@rows, path, name) }
+
+  @names.get(path) else []
+}
 
 pub type Fault = extra_cells | unknown_level | no_match | several_public_places
 pub data BadRow { row: Row, fault: Fault }
@@ -51,7 +96,30 @@ pub fn BadRow.message(self) -> Text {
   "row {@row.number} of the sheet, \"{@row.path}\", {problem}"
 }
 
+spec fn places_at(map: HeritageMap, path: Str) -> Int {
+  map.places.count(place => place.label.path == path)
+}
+
+spec fn has_path(map: HeritageMap, path: Str) -> Bool {
+  (any place in map.places { place.label.path == path })
+    or any folder in map.folders { folder.label.path == path }
+}
+
+pub spec fn Row.fits(self, map: HeritageMap) -> Bool {
+  not @has_extra_cells
+    and (@level == "" or sharing.parse_level(@level) is not none)
+    and ((@level == "" and @other_names.is_empty()) or has_path(map, @path))
+    and (sharing.parse_level(@level) != :public or places_at(map, @path) <= 1)
+}
+
 pub fn Sheet.first_bad_row(self, map: HeritageMap) -> BadRow? {
+  claim (result is none) == every row in @rows { row.fits(map) }
+  claim if result is some(bad) {
+    any at, row in @rows {
+      row == bad.row and not row.fits(map) and every earlier in @rows[..at] { earlier.fits(map) }
+    }
+  }
+
   if @rows.is_empty() { return none }
   counts = place_counts(map)
   for row in @rows {
@@ -63,6 +131,9 @@ pub fn Sheet.first_bad_row(self, map: HeritageMap) -> BadRow? {
 
 // Returns how many places have each path, which is 0 for a path that only folders have.
 fn place_counts(map: HeritageMap) -> Map<Text, Int> {
+  claim every path: Text { result.has(path) == has_path(map, path) }
+  claim every path: Text { (result.get(path) else 0) == places_at(map, path) }
+
   var counts = Map<Text, Int>()
   for folder in map.folders { counts[folder.label.path] = 0 }
   for place in map.places { counts.increment(place.label.path) }
