@@ -46,3 +46,14 @@ exits_with 2 map.kml --copy shared.kml --review link.csv --sheet sheet.csv
 exits_with 2 map.kml --copy sheet.csv --review review.txt --sheet link.csv
 cmp sheet.csv original.csv
 exits_with 3 map.kml --copy shared.kml --review review.txt --sheet link.csv
+
+# README.md's example of a sheet, which is a new one with two columns filled in.
+cp "$(dirname "$0")/../example/drawn.kml" drawn.kml
+cp "$(dirname "$0")/../example/sheet.csv" filled.csv
+exits_with 0 drawn.kml --new-sheet blank.csv
+test "$(cat output)" = "Rows: 7."
+test "$(tr -d '\r' < blank.csv)" = "$(sed -E '2,$s/,[^,]*,[^,]*,([a-z]+)$/,,,\1/' filled.csv)"
+exits_with 3 drawn.kml --copy shared.kml --review review.txt --sheet filled.csv
+test "$(cat output)" = "Places: 2 public, 1 restricted, 2 withheld. 1 item to review."
+if grep -iE 'eagle|45KI|site 4|untitled' shared.kml; then exit 1; fi
+grep -q 'has the name of Map / Sites / Site 4' review.txt
