@@ -1,9 +1,14 @@
 # Notes
 
+## Open questions
+- Is a hole in a restricted polygon part of the place? We take it to be. Holes are filled with no
+  margin, and a margin never takes a square out (rule 12), so a large hole's squares stay in the
+  area even where they're more than the margin plus 5 km from its edge.
+
 ## Rules that must always hold
 1. A place that we haven't given a sharing level of its own is withheld, whatever its folder's.
 2. The strictest level on a place, or on any folder around it, wins.
-3. Moving a restricted point within its grid square never changes the shared file.
+3. Moving a restricted point within its grid square never changes the shared file, with any margin.
 4. A protected (restricted or withheld) place's name, description and camera view are never copied,
    and the copy is made of approved fields only.
 5. Every part of a restricted place lies in an area where planners are told to consult us.
@@ -17,6 +22,9 @@
    more than one place public.
 10. A level gives the same copy and review whether it's in the sheet or the map, so an untouched new
     sheet changes nothing.
+11. Every spot within the margin of a restricted place lies in an area where planners are told to
+    consult us. That's along the ground, on a sphere of radius 6,371 km.
+12. A larger margin never takes a square out of the areas.
 
 ## Other rules
 - A level's case doesn't matter, a blank one is no level, and of several the strictest wins. Any
@@ -37,6 +45,10 @@
 - A restricted line runs straight in longitude and latitude between its points. A restricted
   polygon's holes are filled, and so is an inner ring that lies outside it.
 - Squares that share a side are one area. Areas are numbered from south to north.
+- A margin is measured from the whole of each square that a restricted place touches, and not from
+  the place, so that rules 3 and 11 both hold. It adds whole rows and columns, corners included.
+- Between 80° south and 80° north, some of each square in an area is within the margin plus 5 km of
+  a restricted place. Within 0.08° of a pole, a place's margin goes all the way around the pole.
 - Public coordinates are rounded down to seven decimal places, about a centimeter.
 - Words that a description hides with `hidden`, or an inline `display` or `visibility`, are dropped.
   If such an element isn't closed, all that follows it is dropped too.
@@ -77,3 +89,4 @@
 - In a new sheet, a path that begins with =, +, - or @ has a space before it, so that a spreadsheet
   doesn't take it for a formula.
 - With `--sheet`, no option may be given twice, since one of two sheets would otherwise be ignored.
+- `--margin 0` counts as giving the option, so it's refused with another `--margin` or `--new-sheet`.
