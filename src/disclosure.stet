@@ -2,6 +2,7 @@
 import ./geometry
 import ./grid { Run, has_square }
 import ./heritage_map { HeritageMap, Place }
+import ./margins { Margin }
 import ./secrets { Secrets, gives_secret }
 import ./shapes { Shape }
 
@@ -24,7 +25,7 @@ pub spec fn is_covered(place: Place, squares: [Run]) -> Bool {
   }
 }
 
-pub fn disclose(map: HeritageMap) -> Disclosure {
+pub fn disclose(map: HeritageMap, margin: Margin = 0) -> Disclosure {
   // Whatever is copied comes from a public place, and is that place's own text or none.
   claim every shown in result.places {
     any place in map.places {
@@ -64,7 +65,8 @@ pub fn disclose(map: HeritageMap) -> Disclosure {
   // Their order and grouping show nothing more.
   claim grid.is_merged(result.squares)
 
-  Disclosure { places: public_places(map), squares: restricted_squares(map.places) }
+  squares = margins.widen(restricted_squares(map.places), margin)
+  Disclosure { places: public_places(map), squares }
 }
 
 fn public_places(map: HeritageMap) -> List<PublicPlace> {

@@ -1,9 +1,12 @@
 import ./grid
 import ./heritage_map { HeritageMap, Label, Place }
 import ./kml_reader
+import ./margins { Margin }
 import ./samples { description, folder, kml, placemark, point }
 
-fn copy_of(body: Str) -> Text { write(disclosure.disclose(kml_reader.read(kml(body)))) }
+fn copy_of(body: Str, margin: Margin = 0) -> Text {
+  write(disclosure.disclose(kml_reader.read(kml(body)), margin))
+}
 
 test "a restricted point becomes its square, and a withheld one leaves no trace" {
   restricted = placemark("Eagle Rock", "restricted", point("-120.511,46.253"))
@@ -78,12 +81,14 @@ test "a restricted point can be moved in its square, and renamed, unseen" (
   column: grid.Column,
   row: grid.Row,
   offset: (Offset, Offset),
+  margin: Margin,
 ) {
   museum = placemark("Museum", "public", point("1,2"))
   at_corner = placemark("Eagle Rock", "restricted", point_in_square(column, row, (0, 0)))
   moved =
     placemark("Spring", "restricted", description("Cold") + point_in_square(column, row, offset))
   expect copy_of(museum + at_corner) == copy_of(moved + museum)
+  expect copy_of(museum + at_corner, margin) == copy_of(moved + museum, margin)
 }
 
 // A careless export writes a polygon's second part as a hole, and viewers draw it as an island.

@@ -1,4 +1,4 @@
-// heritage-map MAP --copy FILE --review FILE [--sheet FILE]
+// heritage-map MAP --copy FILE --review FILE [--sheet FILE] [--margin METERS]
 // heritage-map MAP --new-sheet FILE
 import cli
 import io
@@ -6,6 +6,7 @@ import system
 import ./disclosure
 import ./kml_reader
 import ./kml_writer
+import ./margins { Margin }
 import ./review { Review }
 import ./sheet { Sheet }
 import ./sheet_reader
@@ -17,9 +18,11 @@ data Options {
   shared: cli.File?,     // where to write the KML to share (required without --new-sheet)
   review: cli.File?,     // where to write the private review (required without --new-sheet)
   sheet: cli.File?,      // a CSV sheet of levels and other names
+  margin: Margin?,       // widen the areas to at least this far from restricted places (0 to 3000)
   new_sheet: cli.File?,  // only start a CSV sheet of the map's places, in this new file
 }
-  where new_sheet is none or (shared is none and review is none and sheet is none),
+  where new_sheet is none or margin is none, "--new-sheet can't be used with --margin",
+    new_sheet is none or (shared is none and review is none and sheet is none),
     "--new-sheet can't be used with --copy, --review or --sheet",
     new_sheet is not none or shared is not none, "--copy is needed",
     new_sheet is not none or review is not none, "--review is needed"
@@ -29,6 +32,7 @@ Options is cli.Cli {
   shared as "--copy FILE",
   review as "--review FILE",
   sheet as "--sheet FILE",
+  margin as "--margin METERS",
   new_sheet as "--new-sheet FILE"
 }
 
@@ -54,7 +58,7 @@ fn run(options: Options) -> Exit {
   // The copy's file only gets the copy, once the review of the same map is in the review's file.
   claim before io.save(path, saved, _) {
     is_named_by(options.shared, path) and any kml_reader.read(_, _) returned read_map {
-      saved == kml_writer.write(disclosure.disclose(read_map))
+      saved == kml_writer.write(disclosure.disclose(read_map, options.margin else 0))
         and any io.save_private(private_path, private) returned _ {
           is_named_by(options.review, private_path) and private == Review.of(read_map).report()
         }
@@ -105,7 +109,8 @@ fn run(options: Options) -> Exit {
   }
 
   map = kml_reader.read(source, Sheet.of(rows))
-  shared = kml_writer.write(disclosure.disclose(map))
+  margin = options.margin else 0
+  shared = kml_writer.write(disclosure.disclose(map, margin))
   review = Review.of(map)
   io.save_private(review_path, review.report())
 
@@ -154,10 +159,18 @@ fn carry_out(options: Options) -> Exit {
 
 fn read_options() -> Options {
   options = cli.read<Options>("heritage-map")
+  if margin_count() > 1 { fail cli.invalid("heritage-map", "--margin was given twice") }
   if options.sheet is none { return options }
 
   // Of two sheets only the last would be used, and the other's rows would be lost.
   cli.read<Options>("heritage-map", reject_repeats: true)
+}
+
+// `reject_repeats` would also refuse a second --copy or --review, which is allowed without a sheet.
+fn margin_count() -> Int {
+  arguments = Env.args()
+  options_end = arguments.find_where(argument => argument == "--") else arguments.size
+  arguments[..options_end].count(argument => argument.cut('=').0 == "--margin")
 }
 
 fn report(exit: Exit, message: Str) -> u8 {

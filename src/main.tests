@@ -1,6 +1,7 @@
 // These tests run the real main on a simulated machine.
 import server/scenarios { CommandResult, check_all_or_nothing, read_file, run_command, write_file }
 import ./samples { description, folder, kml, placemark, point }
+import ./shapes
 import ./sharing { Level }
 
 fn office_map() -> Text {
@@ -517,5 +518,111 @@ test "the sheet is never overwritten, and nothing is written without it" with sc
     expect run_command("map.kml {arguments}").exit_code == 2
     expect contents("sheet.csv") == heading
     expect read_file("copy.kml") is none and read_file("review.txt") is none
+  })
+}
+
+// The trail is 56 m south of a grid line, and the overlook is just north of that line.
+fn trail_map() -> Text {
+  trail = "<LineString><coordinates>-100.515,40.2595 -100.505,40.2595</coordinates></LineString>"
+  document(
+    placemark("Elk Trail", "restricted", trail)
+      + placemark("Overlook", "public", description("Open all year") + point("-100.51,40.2602"))
+  )
+}
+
+const trail_summary = "Places: 1 public, 1 restricted, 0 withheld. Nothing to review.\n"
+
+fn polygon(ring: Str) -> Text {
+  "<Polygon><outerBoundaryIs><LinearRing><coordinates>{ring}</coordinates></LinearRing>"
+    + "</outerBoundaryIs></Polygon>"
+}
+
+// Returns the coordinates of each area's outer ring.
+fn copied_areas() -> List<Text> {
+  kml_reader.read(contents("copy.kml")).places
+    .filter_map(place => if place.shapes is [:polygon(area)] {
+      shapes.format_coordinates(area.outer)
+    } else {
+      none
+    })
+}
+
+test "a margin takes an area over a grid line, and a public place in it is copied" with scenarios {
+  with_tool(() => {
+    write_file("map.kml", trail_map())
+    expect run_command("{share} --margin 100") == CommandResult { stdout: trail_summary }
+    expect copied_areas()
+      == ["-100.54,40.22 -100.48,40.22 -100.48,40.28 -100.54,40.28 -100.54,40.22"]
+    expect copied_descriptions() == ["Open all year"]
+  })
+}
+
+test "a place that a sheet's folder restricts has a margin across the 180th meridian"
+    with scenarios {
+  village = polygon("179.99,51.95 179.9995,51.95 179.9995,51.958 179.99,51.958 179.99,51.95")
+  body = folder("Sites", "", placemark("Otter Village", "", village))
+    + placemark("Landing", "", description("West of Otter Village") + point("179.7,51.91"))
+  rows = "Map / Sites,restricted,\nMap / Sites / Otter Village,public,\nMap / Landing,public,\n"
+  with_tool(() => {
+    write_file("map.kml", document(body))
+    write_file("sheet.csv", "{heading}{rows}")
+    stdout = "Places: 1 public, 1 restricted, 0 withheld. 1 item to review.\n"
+    expect run_command("{share_with_sheet} --margin 100") == CommandResult { exit_code: 3, stdout }
+    expect copied_areas() == [
+      "-180,51.92 -179.98,51.92 -179.98,51.98 -180,51.98 -180,51.92",
+      "179.96,51.92 180,51.92 180,51.98 179.96,51.98 179.96,51.92",
+    ]
+  })
+}
+
+test "withheld and public places get no margin" with scenarios {
+  ground = polygon("-100.515,40.25 -100.505,40.25 -100.505,40.2595 -100.515,40.25")
+  body = placemark("Burial ground", "withheld", ground)
+    + placemark("Museum", "public", point("-100.43,40.23"))
+  with_tool(() => {
+    write_file("map.kml", document(body))
+    stdout = "Places: 1 public, 0 restricted, 1 withheld. Nothing to review.\n"
+    expect run_command("{share} --margin 3000") == CommandResult { stdout }
+    expect copied_areas().is_empty()
+  })
+}
+
+test "a margin of 0 changes nothing" with scenarios {
+  with_tool(() => {
+    write_file("map.kml", trail_map())
+    expect run_command(share) == CommandResult { stdout: trail_summary }
+    without_margin = (contents("copy.kml"), contents("review.txt"))
+
+    expect run_command("{share} --margin 0") == CommandResult { stdout: trail_summary }
+    expect (contents("copy.kml"), contents("review.txt")) == without_margin
+    expect copied_areas() == ["-100.52,40.24 -100.5,40.24 -100.5,40.26 -100.52,40.26 -100.52,40.24"]
+  })
+}
+
+test "a margin that's wrong, repeated or for a new sheet writes nothing" with scenarios {
+  out_of_range = "--margin: has to be a whole number from 0 to 3000"
+  (arguments, problem) = each(
+    ("{share} --margin 3001", out_of_range),
+    ("{share} --margin -1", out_of_range),
+    ("{share} --margin 100m", "--margin has to be an integer"),
+    ("{share} --margin 99.5", "--margin has to be an integer"),
+    ("{share} --margin 500 --margin 100", "--margin was given twice"),
+    ("{share} --margin=0 --margin 0", "--margin was given twice"),
+    ("{share_with_sheet} --margin 5 --margin 5", "--margin was given twice"),
+    ("{start} --margin 100", "--new-sheet can't be used with --margin"),
+    ("{start} --margin 0", "--new-sheet can't be used with --margin"),
+  )
+  with_tool(() => {
+    write_file("map.kml", trail_map())
+    expect run_command(arguments)
+      == CommandResult { exit_code: 2, stderr: "heritage-map: {problem} (see --help)\n" }
+    expect ["sheet.csv", "copy.kml", "review.txt"].all(name => read_file(name) is none)
+  })
+}
+
+test "with a margin, the last of two copies is still the one that's written" with scenarios {
+  with_tool(() => {
+    expect run_command("--copy first.kml {share} --margin {each(0, 100)}").exit_code == 0
+    expect read_file("first.kml") is none and read_file("copy.kml") is not none
   })
 }
