@@ -60,7 +60,8 @@ fn run(options: Options) -> Exit {
     is_named_by(options.shared, path) and any kml_reader.read(_, _) returned read_map {
       saved == kml_writer.write(disclosure.disclose(read_map, options.margin else 0))
         and any io.save_private(private_path, private) returned _ {
-          is_named_by(options.review, private_path) and private == Review.of(read_map).report()
+          is_named_by(options.review, private_path)
+            and private == Review.of(read_map, options.margin else 0).report()
         }
     }
   }
@@ -86,7 +87,9 @@ fn run(options: Options) -> Exit {
 
   // Staff are only told that the copy is ready if the review found nothing.
   claim if succeeds and result == :ready {
-    any kml_reader.read(_, _) returned read_map { Review.of(read_map).finding_count() == 0 }
+    any kml_reader.read(_, _) returned read_map {
+      Review.of(read_map, options.margin else 0).finding_count() == 0
+    }
   }
 
   (some(copy_file), some(review_file)) =
@@ -111,7 +114,7 @@ fn run(options: Options) -> Exit {
   map = kml_reader.read(source, Sheet.of(rows))
   margin = options.margin else 0
   shared = kml_writer.write(disclosure.disclose(map, margin))
-  review = Review.of(map)
+  review = Review.of(map, margin)
   io.save_private(review_path, review.report())
 
   // Two names for a new file can't be compared until it exists. The review mustn't be left under

@@ -554,6 +554,7 @@ test "a margin takes an area over a grid line, and a public place in it is copie
     expect copied_areas()
       == ["-100.54,40.22 -100.48,40.22 -100.48,40.28 -100.54,40.28 -100.54,40.22"]
     expect copied_descriptions() == ["Open all year"]
+    expect contents("review.txt").ends_with("\n{trail_summary}Margin: 100 m.\n")
   })
 }
 

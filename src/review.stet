@@ -3,6 +3,7 @@ import printf
 import ./disclosure { approved_part }
 import ./heritage_map { Field, HeritageMap, Label, Place }
 import ./locations { Locations, is_given_away }
+import ./margins { Margin }
 import ./secrets { Secret, Secrets, gives_secret, is_all_given }
 import ./shapes { Position }
 import ./sharing { Level }
@@ -16,6 +17,7 @@ type Part = shape | name | description
 
 pub type Review {
   levels: List<Level>,  // one for each place
+  margin: Margin,
   giveaways: List<Giveaway>,
   mentions: List<Mention>,
   without_level: List<Text>,
@@ -23,7 +25,7 @@ pub type Review {
   misplaced: List<Text>,
 }
 
-pub fn Review.of(map: HeritageMap) -> Review {
+pub fn Review.of(map: HeritageMap, margin: Margin = 0) -> Review {
   // Each public name or description that gives a secret is listed, with all the secrets it gives.
   claim every place in map.places {
     if place.level() == :public {
@@ -67,6 +69,7 @@ pub fn Review.of(map: HeritageMap) -> Review {
   secrets = Secrets.of_map(map)
   Review {
     levels: map.places.map(place => place.level()),
+    margin,
     giveaways: find_giveaways(map, secrets),
     mentions: find_mentions(map.places, secrets),
     without_level: map.places.filter_map(place => if place.own_levels.is_empty() {
@@ -259,6 +262,7 @@ fn Review.lines(self) -> List<Text> {
     "",
     @summary(),
   ]
+  if @margin > 0 { lines.push("Margin: {@margin} m.") }
   lines += section(
     "Protected locations in public places",
     "Unless marked, these were NOT removed from the copy. Check each one before you send it.",

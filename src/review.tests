@@ -231,3 +231,12 @@ test "a location's line is marked just when the written copy lacks its text" (st
 
   expect Review.of(map).lines().filter(line => line.contains("gives the location")) == expected
 }
+
+test "a margin adds one line after the counts, which isn't an item" {
+  map = kml_reader.read(kml(placemark("a", each("restricted", ""), point("1,2"))))
+  margin = each(1, 3000)
+  (plain, with_margin) = (Review.of(map), Review.of(map, margin))
+  expect with_margin.summary() == plain.summary()
+  expect with_margin.report()
+    == plain.report().replace("{plain.summary()}\n", "{plain.summary()}\nMargin: {margin} m.\n")
+}
