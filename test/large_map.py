@@ -111,3 +111,52 @@ assert {square for square in squares if square[1] >= 2000} == restricted
 
 # The territory's radius is 500 squares, and its edge adds less than two to that.
 assert math.pi * 500**2 < len(squares - restricted) < math.pi * 502**2
+
+
+def share_with_margin(name, margin, exit_code):
+    arguments = [f"{name}.kml", "--copy", "copy.kml", "--review", "review.txt", "--margin", str(margin)]
+    assert subprocess.run([os.environ["PROGRAM"], *arguments]).returncode == exit_code
+    with open("copy.kml") as copy:
+        return copy.read()
+
+
+def squares_of(copy):
+    return set(squares_in(next(ElementTree.fromstring(copy).iter(f"{KML}Folder"))))
+
+
+def meters_between(a, b):
+    (x1, y1), (x2, y2) = ([math.radians(n / 1e6) for n in at] for at in (a, b))
+    haversine = math.sin((y2 - y1) / 2) ** 2 + math.cos(y1) * math.cos(y2) * math.sin((x2 - x1) / 2) ** 2
+    return 2 * 6_371_000 * math.asin(math.sqrt(haversine))
+
+
+def squares_within(meters, points):
+    """Measures to the nearest corner or side of each square around each point, up to 81 degrees."""
+    for x, y in points:
+        for row in range(y // SIDE - 4, y // SIDE + 5):
+            for column in range(x // SIDE - 24, x // SIDE + 25):
+                nearest = [min(max(n, at * SIDE), (at + 1) * SIDE) for n, at in ((x, column), (y, row))]
+                if meters_between((x, y), nearest) <= meters:
+                    yield (column + 9000) % 18000 - 9000, row
+
+
+widest = share_with_margin("first", 3000, exit_code=3)
+assert share_with_margin("moved", 3000, exit_code=3) == widest
+assert squares < squares_of(widest)
+
+# Those points are too crowded to show a margin's edge, so these are spread over the globe. Half of
+# them are near the 180th meridian.
+spread = random.Random(3)
+longitudes = [spread.randrange(-180_000_000, 180_000_000) for _ in range(150)]
+longitudes += [spread.choice([-1, 1]) * (180_000_000 - spread.randrange(50_000)) for _ in range(150)]
+points = [(x, spread.randrange(-80_000_000, 80_000_000)) for x in longitudes]
+with open("spread.kml", "w") as out:
+    places = (placemark("Sacred", "restricted", "", f"<Point>{coordinates([at])}</Point>") for at in points)
+    out.write(f'<kml xmlns="{KML[1:-1]}"><Document>{"".join(places)}</Document></kml>')
+
+smaller = set()
+for margin in [1, 100, 1500, 2224, 3000]:
+    widened = squares_of(share_with_margin("spread", margin, exit_code=0))
+    assert set(squares_within(margin, points)) <= widened <= set(squares_within(margin + 5000, points))
+    assert smaller <= widened
+    smaller = widened
