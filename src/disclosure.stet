@@ -1,6 +1,6 @@
 // Decides all that leaves the office. The shared file is written from a Disclosure alone.
 import ./geometry
-import ./grid { Run, has_square }
+import ./grid { Column, Row, Run, has_square }
 import ./heritage_map { HeritageMap, Place }
 import ./margins { Margin }
 import ./secrets { Secrets, gives_secret }
@@ -14,6 +14,14 @@ pub type Disclosure { pub readonly places: List<PublicPlace>, pub readonly squar
 pub spec fn is_restricted(places: [Place], row: Int, column: Int) -> Bool {
   any place in places {
     place.level() == :restricted and any shape in place.shapes { grid.covers(shape, row, column) }
+  }
+}
+
+pub spec fn is_in_margin(places: [Place], row: Int, column: Int, margin: Int) -> Bool {
+  opaque
+  any from_row: Row, from_column: Column {
+    is_restricted(places, from_row, from_column)
+      and margins.is_near(from_row, from_column, row, column, margin)
   }
 }
 
@@ -54,9 +62,15 @@ pub fn disclose(map: HeritageMap, margin: Margin = 0) -> Disclosure {
     }
   }
 
-  // The squares are those of the restricted places, and no others.
+  // The squares are those of the restricted places and their margins, and no others.
   claim every row: Int, column: Int {
-    has_square(result.squares, row, column) == is_restricted(map.places, row, column)
+    has_square(result.squares, row, column) == is_in_margin(map.places, row, column, margin)
+  }
+
+  claim every row: Int, column: Int {
+    if margin == 0 {
+      has_square(result.squares, row, column) == is_restricted(map.places, row, column)
+    }
   }
 
   // The harm: some part of a restricted place is in a square that planners aren't told of.
@@ -65,8 +79,20 @@ pub fn disclose(map: HeritageMap, margin: Margin = 0) -> Disclosure {
   // Their order and grouping show nothing more.
   claim grid.is_merged(result.squares)
 
-  squares = margins.widen(restricted_squares(map.places), margin)
-  Disclosure { places: public_places(map), squares }
+  restricted = restricted_squares(map.places)
+  proof margin_of_squares(restricted, map.places, margin)
+  Disclosure { places: public_places(map), squares: margins.widen(restricted, margin) }
+}
+
+pub proof fn a_larger_margin_keeps_every_square(map: HeritageMap, smaller: Margin, larger: Margin) {
+  require smaller <= larger
+  claim if disclose(map, smaller) returns first and disclose(map, larger) returns second {
+    every row: Int, column: Int {
+      if has_square(first.squares, row, column) { has_square(second.squares, row, column) }
+    }
+  }
+
+  margins.a_larger_margin_reaches_as_far(smaller, larger)
 }
 
 fn public_places(map: HeritageMap) -> List<PublicPlace> {
@@ -132,8 +158,8 @@ fn squares_for(place: Place) -> List<Run> {
   place.shapes.flat_map(shape => grid.cover(shape))
 }
 
-// All that a disclosure may depend on: the public places, which of their texts give a secret, and
-// which squares have a restricted place in them.
+// All that a disclosure may depend on, besides the margin: the public places, which of their texts
+// give a secret, and which squares have a restricted place in them.
 pub spec fn look_alike(a: HeritageMap, b: HeritageMap) -> Bool {
   identical(only_public(a.places), only_public(b.places))
     and (every place in a.places {
@@ -151,11 +177,14 @@ pub spec fn only_public(places: [Place]) -> List<Place> {
   places.filter(place => place.level() == :public)
 }
 
-pub proof fn nothing_else_is_disclosed(a: HeritageMap, b: HeritageMap) {
+pub proof fn nothing_else_is_disclosed(a: HeritageMap, b: HeritageMap, margin: Margin) {
   require look_alike(a, b)
-  claim if disclose(a) returns first and disclose(b) returns second { identical(first, second) }
+  claim if disclose(a, margin) returns first and disclose(b, margin) returns second {
+    identical(first, second)
+  }
 
-  if disclose(a) returns first and disclose(b) returns second {
+  if disclose(a, margin) returns first and disclose(b, margin) returns second {
+    same_margins(a.places, b.places, margin)
     grid.same_squares_merge_alike(first.squares, second.squares)
     only_public_places_count(a.places, a)
     only_public_places_count(b.places, b)
@@ -165,6 +194,26 @@ pub proof fn nothing_else_is_disclosed(a: HeritageMap, b: HeritageMap) {
       place => approved_part(place, a),
       place => approved_part(place, b),
     )
+  }
+}
+
+proof fn margin_of_squares(squares: [Run], places: [Place], margin: Margin) {
+  require every row: Int, column: Int {
+    has_square(squares, row, column) == is_restricted(places, row, column)
+  }
+
+  claim every row: Int, column: Int {
+    margins.is_near_any(squares, row, column, margin) == is_in_margin(places, row, column, margin)
+  }
+}
+
+proof fn same_margins(a: [Place], b: [Place], margin: Margin) {
+  require every row: Int, column: Int {
+    is_restricted(a, row, column) == is_restricted(b, row, column)
+  }
+
+  claim every row: Int, column: Int {
+    is_in_margin(a, row, column, margin) == is_in_margin(b, row, column, margin)
   }
 }
 

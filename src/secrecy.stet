@@ -1,4 +1,4 @@
-// What staff can change in their map with no change to the shared file.
+// What staff can change in their map with no change to the shared file, whatever the margin.
 part of kml_writer
 
 import ./grid
@@ -31,11 +31,12 @@ spec fn is_unseen_move(before: Place, after: Place) -> Bool {
     }
 }
 
-pub proof fn moves_never_change_the_file(before: HeritageMap, after: HeritageMap) {
+pub proof fn moves_never_change_the_file(before: HeritageMap, after: HeritageMap, margin: Margin) {
   require before.folders == after.folders, before.places.size == after.places.size
   require every i in 0..before.places.size { is_unseen_move(before.places[i], after.places[i]) }
 
-  claim if disclosure.disclose(before) returns first and disclosure.disclose(after) returns second {
+  claim if disclosure.disclose(before, margin) returns first
+      and disclosure.disclose(after, margin) returns second {
     write(first) == write(second)
   }
 
@@ -50,7 +51,7 @@ pub proof fn moves_never_change_the_file(before: HeritageMap, after: HeritageMap
   }
 
   same_restricted_squares(before.places, after.places)
-  disclosure.nothing_else_is_disclosed(before, after)
+  disclosure.nothing_else_is_disclosed(before, after, margin)
 }
 
 // No public name or description gives the label's name or description.
@@ -75,7 +76,11 @@ spec fn is_unseen_rewording(before: Label, after: Label, map: HeritageMap) -> Bo
 
 // Protected places and folders can be renamed and redescribed, so long as no public text gives
 // their old or their new words.
-pub proof fn rewording_never_changes_the_file(before: HeritageMap, after: HeritageMap) {
+pub proof fn rewording_never_changes_the_file(
+  before: HeritageMap,
+  after: HeritageMap,
+  margin: Margin,
+) {
   require before.places.size == after.places.size, before.folders.size == after.folders.size
   require every i, was in before.places {
     after.places[i] == Place { ..was, label: after.places[i].label }
@@ -91,7 +96,8 @@ pub proof fn rewording_never_changes_the_file(before: HeritageMap, after: Herita
       and is_unseen_rewording(was.label, after.folders[i].label, before)
   }
 
-  claim if disclosure.disclose(before) returns first and disclosure.disclose(after) returns second {
+  claim if disclosure.disclose(before, margin) returns first
+      and disclosure.disclose(after, margin) returns second {
     write(first) == write(second)
   }
 
@@ -111,7 +117,7 @@ pub proof fn rewording_never_changes_the_file(before: HeritageMap, after: Herita
     same_secrets(place.label.description, before, after)
   }
 
-  disclosure.nothing_else_is_disclosed(before, after)
+  disclosure.nothing_else_is_disclosed(before, after, margin)
 }
 
 // A withheld place can be added anywhere, or taken out, so long as no public text gives its words.
@@ -119,17 +125,19 @@ pub proof fn a_withheld_place_never_changes_the_file(
   before: HeritageMap,
   after: HeritageMap,
   at: Int,
+  margin: Margin,
 ) {
   require 0 <= at < after.places.size, after.places[at].level() == :withheld
   require before.places == after.places[..at] + after.places[at + 1..],
     before.folders == after.folders
   require is_unmentioned(after.places[at].label, before)
 
-  claim if disclosure.disclose(before) returns first and disclosure.disclose(after) returns second {
+  claim if disclosure.disclose(before, margin) returns first
+      and disclosure.disclose(after, margin) returns second {
     write(first) == write(second)
   }
 
-  disclosure.nothing_else_is_disclosed(before, after)
+  disclosure.nothing_else_is_disclosed(before, after, margin)
 }
 
 proof fn same_secrets(text: Str, a: HeritageMap, b: HeritageMap) {
