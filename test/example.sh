@@ -22,6 +22,12 @@ fi
 grep -q 'has the name of Office map / Ceremonial sites / Heron Spring' review.txt
 test "$(ls -l review.txt | cut -c 1-10)" = "-rw-------"
 
+# README.md's example of a margin.
+exits_with 3 map.kml --copy shared.kml --review review.txt --margin 100
+test "$(cat output)" = "Places: 2 public, 3 restricted, 2 withheld. 2 items to review."
+test "$(grep -c '<name>Consultation area [0-9]' shared.kml)" = 1
+test "$(sed -n 4p review.txt)" = "Margin: 100 m."
+
 # A link can't make an output overwrite the map, or leave the review under the copy's name.
 cp map.kml original.kml
 ln -s map.kml link.kml
