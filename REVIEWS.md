@@ -1,0 +1,102 @@
+# Reviews
+
+## 2027-01-07, of 21b2f3c
+
+### What was tried
+All of it was run through the built program.
+- **Margins:** 60 points, lines and polygons at six margins, near grid lines, the poles and the
+  180th meridian. All 177,600 spots at the margin's distance on the sphere were in an area. No
+  larger margin lost a square, and up to 80° no square was more than 4.1 km past the margin of a
+  point or a line. Also odd and repeated values of `--margin`.
+- **Text:** protected names and coordinates in about 80 spellings, encodings and kinds of HTML.
+- **Maps and sheets:** nested and pasted maps, repeated places, odd paths, line ends and quotes.
+- **Files:** links, hard links, pipes, a full disk, a cut map, and the copy as the map.
+- **Size:** 200,000 restricted places with a margin of 3000 m took 6 s. Long tracks, a 20 MB picture
+  and 200,000 numbers in a description each took under a second.
+
+### Bugs, worst first
+Each map is these places in `<kml><Document>…</Document></kml>`, run with just `--copy` and
+`--review`. PUBLIC and WITHHELD stand for a `sharing` field with that level, as in README.md. Each
+run exited 0 with "Nothing to review".
+
+**1. A withheld name is copied if it's in a link that's written between angle brackets,** as links
+in pasted email often are.
+
+    <Placemark><name>Eagle Rock</name>WITHHELD
+      <Point><coordinates>-100.511234,40.253789</coordinates></Point></Placemark>
+    <Placemark><name>Museum</name>PUBLIC
+      <description><![CDATA[Report: &lt;https://example.org/Eagle%20Rock.pdf&gt;]]></description>
+      <Point><coordinates>-100.1,40.1</coordinates></Point></Placemark>
+
+- Right: the description is left out and listed, with exit 3, as it is without the brackets. That's
+  rule 6 in NOTES.md, and README.md says that the search ignores escapes such as `%20`.
+- Seen: planners get `Report: <https://example.org/Eagle%20Rock.pdf>`.
+- The same happens with the description `x&lt;y Eagle%20Rock`, and with the public name
+  `<a href="Eagle%20Rock.pdf">Museum</a>`, each in CDATA.
+- Coordinates get past too. This description isn't reported, though it is without the brackets:
+  `&lt;https://maps.example/place/40%C2%B015'13.6%22N+100%C2%B030'40.4%22W&gt;`.
+
+**2. Words that are hidden by `visibility:collapse` become visible in the copy.**
+
+    <Placemark><name>Museum</name>PUBLIC
+      <description><![CDATA[<table><tr style="visibility:collapse">
+        <td>Graves behind the barn</td></tr></table>Open daily]]></description>
+      <Point><coordinates>-100.1,40.1</coordinates></Point></Placemark>
+
+- Right: just "Open daily", as with `visibility:hidden`. NOTES.md says that words hidden by an
+  inline `visibility` are dropped, and `collapse` hides them in CSS.
+- Seen: "Graves behind the barn" is copied as well. So are the words in a `<span>` with that style.
+
+**3. A public place 14 m from a withheld one isn't reported across the 180th meridian.**
+
+    <Placemark><name>Eagle Rock</name>WITHHELD
+      <Point><coordinates>179.9999,52</coordinates></Point></Placemark>
+    <Placemark><name>Landing</name>PUBLIC
+      <Point><coordinates>-179.9999,52</coordinates></Point></Placemark>
+
+- Right: the review lists it, with exit 3, as it does if Landing is at 179.9997. They're 0.0002°
+  apart, and README.md promises a line within 0.0003°. Few maps will have such a pair.
+- Seen: it's copied with no line.
+
+### Gaps for the owner to decide
+These aren't counted as bugs: README.md or NOTES.md allows them, or says nothing. But each could
+hurt, and each was seen with exit 0, unless it says otherwise.
+
+**A protected place is copied**
+- A new place takes a deleted one's path, such as "Untitled Placemark", and its `public` row.
+- `--sheet` is forgotten, and the place is public in the map and withheld only in the sheet.
+- A place is `public`, in the map or the sheet, and its own misnamed field `sharing level` says
+  `withheld`. Only a folder's misnamed field refuses the map.
+- A folder's level is in a field whose `displayName` alone is `sharing`, or is written as
+  `<Folder sharing="withheld">`. Its public places are copied.
+- A sheet's row is all in its first cell, as in `Map / B;withheld;;place`, or has its level under
+  `kind`. The row is ignored, so a place that's public in the map stays public.
+
+**A protected name is copied**
+- The name is only in a data field, such as a GIS export's `SITE_NAME`. Those aren't searched for.
+- The `other names` cell has "45KI123" and "Eagle Rock" on two lines, which count as one name. Or a
+  comma without quotes puts the second under `kind`.
+- The name belongs to a folder with no level, such as "Eagle Rock burials", even if all its places
+  are withheld. Other names that the sheet gives such a folder aren't searched for either.
+- "Near Eagle Rock" is copied if the place is "Eagle Rock / 45KI123", "Eagle Rock; 45KI123",
+  "Eagle Rock—north" or "Eagle Rock 2". So is "Tsama" for "45KI123 (Tsama)", a plural, "and" for
+  "&", and one whole sentence of a protected description.
+- The name is escaped twice, as in `Eagle%2520Rock`, which mail scanners do to links. Or its escapes
+  aren't UTF-8, as in `Ts%E9`.
+- The place is an old-style `<S_sites>`, declared by `<Schema parent="Placemark">`. It isn't counted
+  or listed, and its name isn't searched for.
+
+**A protected location is copied and not reported**
+- It's in UTM, which site records often use, or lacks a mark, as in `N 40° 15.227 W 100° 30.674` or
+  `40 15 13.6 N 100 30 40.4 W`. Or it has decimal commas, `˚` for `°`, or a `<span>` between digits.
+- A public point is inside a withheld polygon, or a public line runs over a withheld point.
+- A public point is 14 m east or west of a withheld one at 71° north, where 0.0003° is only 11 m.
+- A public line has corners at two protected places. The review names one (exit 3).
+
+**Other**
+- Words that a style sheet hides are copied, and so are those in a closed `<dialog>`.
+- Public words are lost with no line in the review: all after an unclosed `<p hidden>`, or after the
+  `<` in "Trail is <a mile long. Park at the gate."
+- A restricted line from -104,46.019 to -99,46.019 with `--margin 100` gets an area up to 46.04°.
+  On the globe, its middle is at 46.046°, about 700 m outside that area.
+- A restricted polygon's hole that's 89 km wide is all in the area. That's NOTES.md's open question.
