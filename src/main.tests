@@ -627,3 +627,31 @@ test "with a margin, the last of two copies is still the one that's written" wit
     expect read_file("first.kml") is none and read_file("copy.kml") is not none
   })
 }
+
+test "a site number is left out whether ours or theirs is padded with zeros" with scenarios {
+  places = [
+    site("45KI123", "restricted"),
+    site("Heron Spring (45-KI-00124)", "withheld"),
+    public_place("Overlook", "See 45KI00123"),
+    public_place("Kiosk", "Form for 45KI124"),
+    public_place("Museum", "Unlike 45KI1230 or 45KI1023"),
+  ]
+  with_tool(() => {
+    expect_review(places, "3 public, 1 restricted, 1 withheld. 2 items to review.")
+    expect copied_descriptions() == ["", "", "Unlike 45KI1230 or 45KI1023"]
+  })
+}
+
+test "zeros still match as they're written, and count toward a piece's six" with scenarios {
+  places = [
+    site("Camp 1005", "withheld"),
+    site("Cairn (KI0007)", "withheld"),
+    public_place("Overlook", "Near Camp 1,005"),
+    public_place("Kiosk", "Near Camp 105"),
+    public_place("Museum", "Tag KI7"),
+  ]
+  with_tool(() => {
+    expect_review(places, "3 public, 0 restricted, 2 withheld. 2 items to review.")
+    expect copied_descriptions() == ["", "Near Camp 105", ""]
+  })
+}
