@@ -125,3 +125,39 @@ test "a name is found in capitals, whatever its letters" {
     )
   }
 }
+
+type Padding = Int where 0 <= it <= 25
+type Number = Int where 0 <= it <= 1100
+
+// Each script has its ten digits in a row.
+table Script | zero: Char {
+  latin      | '0'
+  full_width | '０'
+  devanagari | '०'
+}
+
+fn Script.padded(self, number: Number, padding: Padding) -> Text {
+  "{"0".repeat(padding)}{number}".bytes
+    .map(digit => "{Char.of(u32(Int(@zero) + digit - '0')) else panic("it's a digit")}")
+    .join("")
+}
+
+test "a site number is found just if its numbers are ours, however either is padded" (
+  script: Script,
+  ours: (Number, Number),
+  other: Number,
+  paddings: [Padding; 4],
+  gaps: (Gap, Gap),
+) {
+  theirs = each(ours, (other, ours.1), (ours.0, other))
+  name = [script.padded(ours.0, paddings[0]), "KI", script.padded(ours.1, paddings[1])]
+  written = [script.padded(theirs.0, paddings[2]), "ki", script.padded(theirs.1, paddings[3])]
+  expect is_found(name.join(gaps.0.text), "See {written.join(gaps.1.text)}.") == (theirs == ours)
+}
+
+test "a number is found wherever its digits are parted, even before a zero" (number: u32) {
+  digits = "{number}"
+  at = each(0..digits.size)
+  parted = "Camp {digits[..at]},{digits[at..]}"
+  expect is_found("Camp {digits}", parted) and is_found(parted, "Camp {digits}")
+}
