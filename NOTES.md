@@ -12,9 +12,9 @@
 4. A protected (restricted or withheld) place's name, description and camera view are never copied,
    and the copy is made of approved fields only.
 5. Every part of a restricted place lies in an area where planners are told to consult us.
-6. No text in the copy gives a protected name, or a piece of one that's long enough to search for.
-   If public text does, our review tells us. The copy's own fixed words, such as "Historic", aren't
-   searched, since they're the same for every map.
+6. No text in the copy gives a protected name, or a piece of one that's long enough to search for,
+   even with padded numbers. If public text does, our review tells us. The copy's own fixed words,
+   such as "Historic", aren't searched, since they're the same for every map.
 7. We never get a new copy without its private review, and our own map and sheet are never
    overwritten.
 8. A folder's field with "sharing" in its name is never silently ignored.
@@ -66,6 +66,9 @@
   every public text with that word, until it's renamed. If protected places share a name or a piece
   of one, the review gives the first, but one that has it as a whole name or description comes
   before one that has it as a piece.
+- Each text is also read without the zeros that begin its runs of digits, in any script, and either
+  reading of one may match either of the other. So "Camp 01005" is found in "Camp 1,005". If "Site 01"
+  and "Site 1" are both protected, the review gives the second for "Site 1", and both for "Site 01".
 - A name is cut, and its pieces are counted, both as it's written and without its tags and escapes.
   A glottal stop or an ʻokina counts toward a piece's six letters, though the search ignores it.
 - A public place is at a protected location if one of its points or corners is within 0.0003° (about

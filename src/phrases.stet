@@ -1,5 +1,5 @@
-// Finds phrases in text, however they're spelled as to case, accents, spaces and punctuation, and
-// in any of their readings.
+// Finds phrases in text, however they're spelled as to case, accents, spaces, punctuation and the
+// zeros that pad a number, and in any of their readings.
 //
 // A phrase is found where some whole words of the text, run together, have just its letters and
 // digits. So "45-KI-123" is found in "45KI123", but "Ash" isn't found in "Washington".
@@ -8,7 +8,9 @@ part proofs/phrases
 import unicode
 import ./plain_text
 
-type Entry { letters: List<u8>, index: Size }
+// `is_unpadded` marks letters and digits that have had zeros dropped from them.
+type Spelling { letters: List<u8>, is_unpadded: Bool }
+type Entry { letters: List<u8>, index: Size, is_unpadded: Bool }
 
 // The entries are sorted by their letters, with no two alike. `phrases` is only for the claims.
 pub type Finder { entries: List<Entry>, pub readonly phrases: ProofOnly<List<Text>> }
@@ -17,16 +19,20 @@ pub type Finder { entries: List<Entry>, pub readonly phrases: ProofOnly<List<Tex
   claim every entry in @entries {
     entry.index < @phrases.size
       and known_spellings(@phrases[entry.index]) is some(spellings)
-      and spellings.has(entry.letters)
+      and spells(spellings, entry.letters)
       and entry.letters.size > 0
   }
   claim every phrase in @phrases {
     known_spellings(phrase) is some(spellings) and has_all(@entries, spellings)
   }
 
-spec fn has_all(entries: [Entry], spellings: [List<u8>]) -> Bool {
-  every letters in spellings {
-    letters.size == 0 or any entry in entries { entry.letters == letters }
+spec fn spells(spellings: [Spelling], letters: [u8]) -> Bool {
+  any spelling in spellings { spelling.letters == letters }
+}
+
+spec fn has_all(entries: [Entry], spellings: [Spelling]) -> Bool {
+  every spelling in spellings {
+    spelling.letters.size == 0 or any entry in entries { entry.letters == spelling.letters }
   }
 }
 
@@ -36,19 +42,23 @@ pub spec fn gives(text: Str, phrase: Str) -> Bool {
   known_wordings(text) is some(wordings)
     and known_spellings(phrase) is some(spellings)
     and any all_words in wordings {
-      any letters in spellings { letters.size > 0 and has_stretch(all_words, letters) }
+      any spelling in spellings {
+        spelling.letters.size > 0 and has_stretch(all_words, spelling.letters)
+      }
     }
 }
 
 pub spec fn are_spelled_alike(a: Str, b: Str) -> Bool {
   known_spellings(a) is some(first)
     and known_spellings(b) is some(second)
-    and any letters in first { letters.size > 0 and second.has(letters) }
+    and any spelling in first {
+      spelling.letters.size > 0 and spells(second, spelling.letters)
+    }
 }
 
 // To a proof, these are none if the call runs out of memory, so the claims always have a value.
 fn known_wordings(text: Str) -> List<List<Text>>? { wordings_of(text) }
-fn known_spellings(phrase: Str) -> List<List<u8>>? { spellings_of(phrase) }
+fn known_spellings(phrase: Str) -> List<Spelling>? { spellings_of(phrase) }
 
 spec fn has_stretch(all_words: [Text], letters: [u8]) -> Bool {
   any start in 0..all_words.size { begins_with(all_words[start..], letters) }
@@ -58,7 +68,8 @@ spec fn begins_with(all_words: [Text], letters: [u8]) -> Bool {
   any count in 1..all_words.size + 1 { all_words[..count].join("") == letters }
 }
 
-// Of phrases that are spelled alike, only the first is ever reported.
+// Of phrases that are spelled alike, only the first is ever reported. But "Site 1" comes before an
+// earlier "Site 01", which is only spelled that way without its padding.
 pub fn Finder.new(phrases: [Text]) -> Finder {
   claim result.phrases == phrases
 
@@ -71,19 +82,20 @@ pub fn Finder.new(phrases: [Text]) -> Finder {
     add_entries(edit entries, spellings_of(phrase), index)
   }
 
+  entries.sort_by(entry => entry.is_unpadded)
   Finder { entries: sorted_without_repeats(entries), phrases: proof_only(phrases) }
 }
 
-fn add_entries(edit entries: List<Entry>, spellings: [List<u8>], index: Size) {
+fn add_entries(edit entries: List<Entry>, spellings: [Spelling], index: Size) {
   claim has_all(entries, spellings)
   claim every entry in old entries { entries.has(entry) }
   claim every entry in entries {
     (old entries).has(entry)
-      or (entry.index == index and entry.letters.size > 0 and spellings.has(entry.letters))
+      or (entry.index == index and entry.letters.size > 0 and spells(spellings, entry.letters))
   }
 
-  for letters in spellings {
-    if not letters.is_empty() { entries.push(Entry { letters, index }) }
+  for Spelling { letters, is_unpadded } in spellings {
+    if not letters.is_empty() { entries.push(Entry { letters, index, is_unpadded }) }
   }
 }
 
@@ -209,14 +221,44 @@ fn continuing_with(candidates: [Entry], at: Size, word: [u8]) -> [Entry] {
   rest[..rest.partition_point(entry => entry.letters[at..].starts_with(word))]
 }
 
-// The words of each reading of the text.
+// The words of each reading of the text, with and without padding. Both are needed, since the zeros
+// in "1,005" only look like it.
 fn wordings_of(text: Str) -> List<List<Text>> {
+  written = written_wordings(text)
+  unpadded = unpadded_wordings(written)
+  written + unpadded
+}
+
+// The letters and digits of each wording of the phrase.
+fn spellings_of(phrase: Str) -> List<Spelling> {
+  written = written_wordings(phrase)
+  written.map(all_words => Spelling.of(all_words, is_unpadded: false))
+    + unpadded_wordings(written).map(all_words => Spelling.of(all_words, is_unpadded: true))
+}
+
+fn Spelling.of(all_words: [Text], is_unpadded: Bool) -> Spelling {
+  Spelling { letters: all_words.join("").into_bytes(), is_unpadded }
+}
+
+fn written_wordings(text: Str) -> List<List<Text>> {
   plain_text.readings(text).map(reading => words(reading))
 }
 
-// The letters and digits of each reading of the phrase.
-fn spellings_of(phrase: Str) -> List<List<u8>> {
-  wordings_of(phrase).map(all_words => all_words.join("").into_bytes())
+// Leaves out the wordings that have no padding.
+fn unpadded_wordings(wordings: [List<Text>]) -> List<List<Text>> {
+  wordings
+    .filter(all_words => all_words.any(word => without_padding(word) != word))
+    .map(all_words => all_words.map(word => "{without_padding(word)}"))
+}
+
+// A run of digits is a word of its own. If it's all zeros, one is kept.
+fn without_padding(word: Str) -> Str {
+  (zeros, rest) = unicode.split_prefix_where(word, c => unicode.digit_value(c) == 0)
+  if rest.is_empty() and zeros.chars.last() is some(zero) {
+    zeros.last_bytes(zero.utf8_size())
+  } else {
+    rest
+  }
 }
 
 type Kind = upper | lower | digit | caseless | accent | separator

@@ -42,6 +42,12 @@ test "names that overlap are all found, each once" {
   expect finder.find("Eagle Rock Creek, Eagle Rock") == [2, 1, 0]
 }
 
+test "of names that differ only in padding, the one that's written is found" {
+  finder = Finder(["Site 01", "Site 1"])
+  expect finder.find("Site 1") == [1]
+  expect finder.find("Site 01") == [0, 1]
+}
+
 table Word | text: Str {
   a        | "a"
   b        | "b"
@@ -86,19 +92,19 @@ table Gap    | text: Str {
   accent     | "\u{301}"
 }
 
-data Spelling { is_upper: Bool, gap: Gap }
+data Style { is_upper: Bool, gap: Gap }
 
-fn Spelling.of(self, letter: Letter) -> Text {
+fn Style.of(self, letter: Letter) -> Text {
   plain = "{Char(letter)}"
   "{if @is_upper { plain.upper_ascii() } else { plain }}{@gap.text}"
 }
 
 test "any spelling of a name is found by any other" (
   first: Letter,
-  rest: List<(Letter, Spelling, Spelling)>,
+  rest: List<(Letter, Style, Style)>,
 ) {
-  name = rest.map(((letter, spelling, _)) => spelling.of(letter)).join("")
-  written = rest.map(((letter, _, spelling)) => spelling.of(letter)).join("")
+  name = rest.map(((letter, style, _)) => style.of(letter)).join("")
+  written = rest.map(((letter, _, style)) => style.of(letter)).join("")
   expect is_found("{Char(first)}{name}", "Past {Char(first)}{written} and on")
 }
 
