@@ -655,3 +655,19 @@ test "zeros still match as they're written, and count toward a piece's six" with
     expect copied_descriptions() == ["", "Near Camp 105", ""]
   })
 }
+
+test "other names on separate lines are each searched for" with scenarios {
+  body = site("Site 4", "restricted")
+    + public_place("Overlook", "Near Eagle Rock")
+    + public_place("Kiosk", "Road to Tsama")
+    + public_place("Museum", "A rock garden")
+  cell = "45KI123\nEagle Rock; Tsama\r\n\r\nBig Rock"
+  with_tool(() => {
+    write_file("map.kml", document(body))
+    write_file("sheet.csv", "{heading}Map / Site 4,,\"{cell}\"\r\n")
+    stdout = "Places: 3 public, 1 restricted, 0 withheld. 2 items to review.\n"
+    expect run_command(share_with_sheet) == CommandResult { exit_code: 3, stdout }
+    expect copied_descriptions() == ["", "", "A rock garden"]
+    expect contents("review.txt").count("has the name of Map / Site 4\n") == 2
+  })
+}
