@@ -60,3 +60,27 @@ test "no row is lost or moved, whatever its cells hold" (
     level: "withheld",
   })
 }
+
+table Break | text: Str {
+  semicolon | ";"
+  lf        | "\n"
+  cr        | "\r"
+  cr_lf     | "\r\n"
+  spaced    | " \n\t"
+}
+
+type Breaks = List<Break> where it.size <= 3
+
+fn joined(breaks: Breaks) -> Text { breaks.map(each => each.text).join("") }
+
+test "a cell gives each of its names, whatever semicolons and line breaks are around them" (
+  before: Breaks,
+  after_each: List<(Break, Breaks)>,
+) {
+  names = List.filled_by(after_each.size, at => "Eagle Rock, camp {at}")
+  var text = joined(before)
+  for at, (first, more) in after_each { text.add("{names[at]}{first.text}{joined(more)}") }
+
+  expect read("{heading}a,,\"{text}\"{each("", "\n", "\r\n")}")
+    == [Row { number: 2, path: "a", other_names: names }]
+}
