@@ -80,8 +80,8 @@
   Spaces and line breaks may surround the marks. The last part may have decimals, or be 60 or more.
 - Only the user who ran the command can read the review. Both output files are replaced if they
   exist.
-- A sheet's other names never label a place or a folder, and are never copied as its name. Only
-  semicolons part them, so a line break in that cell is a space. A cell of just semicolons is blank.
+- A sheet's other names never label a place or a folder, and are never copied as its name. A line
+  break is LF, CR or both, and a cell of just semicolons and line breaks is blank.
 - A row with more cells than the first is refused, even if they're blank or it sets nothing.
 - A `public` row may match several folders, or folders and one place. Overlays, links, tours and
   places that are withheld anyway all count toward "more than one place".

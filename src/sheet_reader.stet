@@ -57,5 +57,8 @@ fn cell(cells: [Text], column: Size) -> Text {
 }
 
 fn names_in(names: Str) -> List<Text> {
-  names.split(';').map(name => plain_text.one_line(name)).filter(name => not name.is_empty())
+  unicode
+    .split_where(names, c => c is ';' | '\n' | '\r')
+    .map(name => plain_text.one_line(name))
+    .filter(name => not name.is_empty())
 }

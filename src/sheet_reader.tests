@@ -12,9 +12,9 @@ test "spaces around a cell are ignored, but not those inside a path" {
   expect read(heading + row) == [Row { number: 2, path: "a  b", level: "public" }]
 }
 
-test "other names are parted by semicolons" {
+test "other names are parted by semicolons and line breaks" {
   expect read(heading + "a,,\" 45KI123;; Eagle\nRock, north ; \"")[0].other_names
-    == ["45KI123", "Eagle Rock, north"]
+    == ["45KI123", "Eagle", "Rock, north"]
   expect read(heading + "a,, ; ;")[0].other_names.is_empty()
 }
 
