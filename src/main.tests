@@ -671,3 +671,34 @@ test "other names on separate lines are each searched for" with scenarios {
     expect contents("review.txt").count("has the name of Map / Site 4\n") == 2
   })
 }
+
+test "a name in a pasted link is left out, and a real link keeps its words" with scenarios {
+  places = [
+    site("Eagle Rock", "withheld"),
+    public_place("Overlook", "Report: &lt;https://example.org/Eagle%20Rock.pdf&gt;"),
+    public_place(
+      "Kiosk",
+      "https://scan.example/?url=https%3A%2F%2Fexample.org%2FEagle%2520Rock.pdf",
+    ),
+    public_place("Museum", `<a href="Eagle%20Rock.pdf">Our report</a>, 100% free`),
+    public_place(`<![CDATA[<a href="Eagle%20Rock.pdf">Library</a>]]>`, ""),
+  ]
+  with_tool(() => {
+    expect_review(places, "4 public, 0 restricted, 1 withheld. 3 items to review.")
+    expect copied_descriptions() == ["", "", "Our report, 100% free", ""]
+    expect not contents("copy.kml").contains("Eagle")
+  })
+}
+
+test "coordinates in a pasted link are reported" with scenarios {
+  rest = "%C2%B015'13.6%22N+100%C2%B030'40.4%22W&gt;"
+  places = [
+    placemark("Eagle Rock", "withheld", point("-100.511234,40.253789")),
+    public_place("Overlook", "&lt;https://maps.example/place/40{rest}"),
+    public_place("Kiosk", "&lt;https://maps.example/place/41{rest}"),
+  ]
+  with_tool(() => {
+    expect_review(places, "2 public, 0 restricted, 1 withheld. 1 item to review.")
+    expect contents("review.txt").ends_with("of Overlook gives the location of Eagle Rock\n")
+  })
+}
