@@ -1,6 +1,6 @@
 import ./heritage_map
 import ./kml_reader
-import ./samples { description, kml, placemark, point, sharing_field }
+import ./samples { Escape, Frames, description, framed, kml, placemark, point, sharing_field }
 
 fn shared_text(name: Str, html: Str) -> List<(Text, Text)> {
   public = placemark(name, "public", description(html) + point("1,2"))
@@ -79,6 +79,19 @@ test "no encoding of a protected text is copied, however the protected one is en
   body = "<Placemark>{element(protected_field, secret)}</Placemark><Placemark>{public}</Placemark>"
   expect disclose(kml_reader.read(kml(body))).places.map(place => place.name + place.description)
     == [""]
+}
+
+test "no protected name is copied in a link, however it's escaped and whatever is around it" (
+  first: Escape,
+  rest: List<(Character, Escape)>,
+  frames: Frames,
+) {
+  secret = "É" + rest.map(((c, _)) => "{Char(c)}").join("")
+  link = framed(first.of('É') + rest.map(((c, escape)) => escape.of(Char(c))).join(""), frames)
+  escaped = link.replace("&", "&amp;").replace("<", "&lt;").replace(">", "&gt;")
+  (name, html) = each((escaped, ""), ("", escaped))
+  expect copied_text(secret, name, html) == [""]
+  expect copied_text("Other {secret}", name, html) != [""]
 }
 
 // A style sheet can set any element apart, so only bold and the like are known to leave no gap.

@@ -1,5 +1,5 @@
 import ./kml_reader
-import ./samples { kml, placemark, point }
+import ./samples { Escape, Frames, framed, kml, placemark, point }
 
 fn place_given_by(text: Str) -> Size? {
   museum = placemark("Museum", "public", point("-120.3,46.37"))
@@ -126,6 +126,21 @@ test "a protected place is found in any notation, with up to ten numbers between
 
   site = placemark("a", "restricted", point(shapes.format_coordinates([at])))
   expect Locations.of(kml_reader.read(kml(site)).places).place_at_any(positions) == 0
+}
+
+test "a position is found in a link, however it's escaped and whatever is around it" (
+  at: Position,
+  escapes: [Escape; 7],
+  frames: Frames,
+) {
+  precision = each(Precision.decimal, Precision.minutes, Precision.seconds)
+  notation = Notation { precision, marks: :typed, before_mark: :closed, after_mark: :closed }
+  var link = ""
+  for i, c in "{notation.of(at.latitude)}, {notation.of(at.longitude)}".char_list() {
+    link.add(escapes[i % 7].of(c))
+  }
+
+  expect positions_in(framed(link, frames)).has(at)
 }
 
 test "an angle's parts are one number, and other marked numbers are as they were" {

@@ -20,3 +20,38 @@ pub fn placemark(name: Str, level: Str, body: Str = "") -> Text {
 pub fn point(coordinates: Str) -> Text { "<Point><coordinates>{coordinates}</coordinates></Point>" }
 
 pub fn description(html: Str) -> Text { "<description><![CDATA[{html}]]></description>" }
+
+// Ways to write a character in a link.
+pub type Escape = plain | once | twice | twice_over | entity
+
+pub fn Escape.of(self, c: Char) -> Text {
+  match self {
+    :plain => "{c}"
+    :once => percent_escaped("{c}")
+    :twice => percent_escaped("{c}").replace("%", "%25")
+    :twice_over => percent_escaped(percent_escaped("{c}"))
+    :entity => "&#{Int(c)};"
+  }
+}
+
+fn percent_escaped(text: Str) -> Text { text.bytes.map(byte => "%{Int(byte).hex(2)}").join("") }
+
+// What may be around a link in text that's copied. Much of it would hide the link if it were HTML.
+pub table Frame | before: Str       | after: Str {
+  bracketed     | "<https://x.org/" | ".pdf>"
+  attribute     | `<a href="`       | `">Museum</a>`
+  unclosed      | "x<y "            | ""
+  comment       | "<!-- "           | " -->"
+  script        | "<script>"        | "</script>"
+  hidden        | "<p hidden>"      | "</p>"
+  percent       | "100% "           | " 5%"
+  query         | "?a=1&b="         | "&c"
+}
+
+pub type Frames = List<Frame> where it.size <= 3
+
+pub fn framed(text: Str, frames: Frames) -> Text {
+  frames.map(frame => frame.before).join("")
+    + text
+    + frames.reversed().map(frame => frame.after).join("")
+}
