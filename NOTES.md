@@ -13,8 +13,8 @@
    and the copy is made of approved fields only.
 5. Every part of a restricted place lies in an area where planners are told to consult us.
 6. No text in the copy gives a protected name, or a piece of one that's long enough to search for,
-   even with padded numbers. If public text does, our review tells us. The copy's own fixed words,
-   such as "Historic", aren't searched, since they're the same for every map.
+   even with padded numbers or in a link. If public text does, our review tells us. The copy's own
+   fixed words, such as "Historic", aren't searched, since they're the same for every map.
 7. We never get a new copy without its private review, and our own map and sheet are never
    overwritten.
 8. A folder's field with "sharing" in its name is never silently ignored.
@@ -59,7 +59,8 @@
 - Every name and description of a protected place or folder is searched for, if it has several. Its
   first name labels it in the review. A public place shares only its first of each.
 - Each text is searched for, and searched, both as it's written and without its tags and escapes.
-  So a protected "Cairn <north>" takes out public text that has just "cairn".
+  So a protected "Cairn <north>" takes out public text that has just "cairn". Escapes such as
+  `&#39;` are read inside what looks like a tag too, and before any `%` escapes.
 - The name and description of a restricted or withheld folder, or of any folder in one, are searched
   for too. Those of any other folder aren't.
 - The search matches whole words. A protected place with a common name, such as "Spring", takes out

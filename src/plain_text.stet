@@ -90,11 +90,19 @@ table holds_code(tag: Str) -> Bool {
 pub fn one_line(text: Str) -> Text { unicode.words(text).join(" ") }
 
 // Plain text may still have tags in it, or escapes such as &#39; and %20, and people read through
-// those. But it may only look that way, as "<north side>" does, so the text is searched as it's
-// written too.
+// those. But it may only look that way, as "<north side>" and "100%Eagle" do, so the text is also
+// searched with its tags left in, and with its escapes left as they are.
 pub fn readings(text: Str) -> List<Text> {
   if not text.has('<') and not text.has('&') and not text.has('%') { return [text] }
-  [text, without_percent_escapes(from_html(text))]
+
+  var found: List<Text> = [text]
+  for form in [from_html(text), html.unescape(text), text] {
+    // A mail scanner escapes a link again, to put it inside its own.
+    once = without_percent_escapes(form)
+    for reading in [once, without_percent_escapes(once), form] { found.push_unique(reading) }
+  }
+
+  found
 }
 
 // Returns the same words, with nothing that `readings` would take for a tag or an escape.
