@@ -35,3 +35,88 @@ test "words that an element hides stay hidden" {
   )
   expect from_html("Museum<br>{hidden}Open daily") == "Museum\nOpen daily"
 }
+
+table Look    | attributes: Str                         | hides: Bool {
+  plain       | ""                                      | false
+  ruled       | `style="border-collapse: collapse"`     | false
+  shown_again | `style="visibility:collapse;visibility:visible"` | false
+  bare        | "hidden"                                | true
+  until_found | `HIDDEN="until-found"`                  | true
+  any_value   | `hidden="false" style="display: block"` | true
+  not_shown   | `style="display: none"`                 | true
+  invisible   | `style="visibility: hidden"`            | true
+  collapsed   | `style="Visibility: /* a */ COLLAPSE !important"` | true
+}
+
+type Name = div | span | p | br
+type Step = start(Name, Look) | end(Name)
+type Steps = List<Step> where it.size <= 40
+
+// Where an element's tags are among the steps. With no end tag, it ends after them all.
+data Extent { name: Name, hides: Bool, start: Int, end: Int }
+
+// An end tag belongs to the latest element of its name that hasn't had one.
+fn extents_in(steps: Steps) -> List<Extent> {
+  var extents = List<Extent>()
+  for at, step in steps {
+    match step {
+      :start(name, look) =>
+        extents.push(Extent { name, hides: look.hides, start: at, end: steps.size })
+      :end(name) => if extents.find_last_where(open => open.name == name and open.end == steps.size)
+          is some(i) {
+        extents[i].end = at
+      }
+    }
+  }
+
+  extents.filter(extent => extent.name != :br)
+}
+
+// Whether the word that's just before this step is dropped.
+fn is_dropped(at: Int, extents: [Extent]) -> Bool {
+  extents.any(
+    outer => outer.hides
+      and outer.start < at
+      and (at <= outer.end
+        or extents.any(inner => outer.start < inner.start < outer.end < inner.end))
+  )
+}
+
+fn expect_words(steps: Steps) {
+  extents = extents_in(steps)
+  var source = "w0", expected = "w0"
+  for at, step in steps {
+    tag = match step {
+      :start(name, look) => "<{name.name} {look.attributes}>"
+      :end(name) => "</{name.name}>"
+    }
+
+    source.add("{tag} w{at + 1}")
+    if not is_dropped(at + 1, extents) { expected.add(" w{at + 1}") }
+  }
+
+  expect (source, one_line(from_html(source))) == (source, expected)
+}
+
+test "in any order of tags, only what's hidden or follows a tag left open in it is dropped" (
+  steps: Steps,
+) {
+  expect_words(steps)
+}
+
+// Drawn steps seldom close one hidden element inside another.
+test "so it is in every order of five tags in a hidden element" {
+  tags: List<Step> = [
+    :start(:div, :plain),
+    :start(:span, :not_shown),
+    :start(:p, :plain),
+    :start(:br, :bare),
+    :end(:div),
+    :end(:span),
+    :end(:p),
+  ]
+  for order in 0..tags.size.pow(5) {
+    inside = List.filled_by(5, at => tags[order / tags.size.pow(at) % tags.size])
+    expect_words([Step.start(:div, :not_shown)] + inside)
+  }
+}
