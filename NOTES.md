@@ -25,6 +25,7 @@
 11. Every spot within the margin of a restricted place lies in an area where planners are told to
     consult us. That's along the ground, on a sphere of radius 6,371 km.
 12. A larger margin never takes a square out of the areas.
+13. Words that a description hides, in the ways that README.md lists, never reach the copy.
 
 ## Other rules
 - A level's case doesn't matter, a blank one is no level, and of several the strictest wins. Any
@@ -50,8 +51,10 @@
 - Between 80° south and 80° north, some of each square in an area is within the margin plus 5 km of
   a restricted place. Within 0.08° of a pole, a place's margin goes all the way around the pole.
 - Public coordinates are rounded down to seven decimal places, about a centimeter.
-- Words that a description hides with `hidden`, or an inline `display` or `visibility`, are dropped.
-  If such an element isn't closed, all that follows it is dropped too.
+- `hidden` hides an element's words even if its style would show them. An end tag belongs to the
+  latest open element of its name, and a self-closed tag such as `<span/>` or `<path/>` stays open.
+- A protected description is searched for both with and without the words that only some viewers
+  show, such as those under `collapse` or `until-found`, or after a tag that was left open.
 - A tag between two letters, or two digits, becomes a space, unless it's just bold, italic or the
   like. So a name is still found before a footnote, but `k<sup>w</sup>` is copied as "k w".
 - A name is all the text in its element, even inside markup. Tags that are escaped or in CDATA are

@@ -94,6 +94,20 @@ test "no protected name is copied in a link, however it's escaped and whatever i
   expect copied_text("Other {secret}", name, html) != [""]
 }
 
+test "words that only some viewers show are searched for, and searched in a name" {
+  html = each(
+    `<span style="visibility:collapse">Eagle <b>Ro</b>ck</span>`,
+    `<div hidden="until-found">Eagle <b>Ro</b>ck</div>`,
+    "<div hidden><p>Note</div>Eagle <b>Ro</b>ck",
+  )
+  expect copied_text("Eagle Rock", "<![CDATA[{html}]]>", "") == [""]
+
+  protected = each("<name><![CDATA[{html}]]></name>", description(html))
+  public = placemark("", "public", description("Near Eagle Rock") + point("1,2"))
+  map = kml_reader.read(kml("<Placemark>{protected}</Placemark>{public}"))
+  expect disclose(map).places.map(place => place.description) == [""]
+}
+
 // A style sheet can set any element apart, so only bold and the like are known to leave no gap.
 test "no element that's set apart runs a protected name into the words around it" (
   letters: List<Letter>,

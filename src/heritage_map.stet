@@ -15,8 +15,8 @@ pub data Label {
   name: Text = "",
   description: Text = "",
 
-  // KML allows only one of each, so any more are never shared, and nor are the sheet's names. But
-  // they're just as secret.
+  // KML allows only one of each, so any more are never shared. Nor are the sheet's names, or a
+  // description with the words that only some viewers show. But they're just as secret.
   other_names: List<Text> = [],
   other_descriptions: List<Text> = [],
 }

@@ -167,7 +167,7 @@ fn read_label(element: Element, sheet: Sheet, parent_path: Str) -> Label {
   for child in element.children {
     match kml_tag(child) {
       "name" => names.push(plain_text.one_line(inner_text(child)))
-      "description" => descriptions.push(plain_text.from_html(inner_html(child)))
+      "description" => descriptions += plain_text.html_readings(inner_html(child))
       else => {}
     }
   }

@@ -4,15 +4,26 @@ import codec
 import html
 import unicode
 import html/appearance
+import ./hiding
 
-// Returns the words that a reader sees, with a line for each line, paragraph or table cell.
-pub fn from_html(source: Str) -> Text {
+// Returns the words that every reader sees, which are the only ones to copy. If some readers see
+// more, a second text has those too, since a name in them is still worth searching for.
+pub fn html_readings(source: Str) -> List<Text> {
+  tokens = html.tokens(source)
+  hidden = hiding.hidden_texts(tokens)
+  var found: List<Text> = [words_in(tokens, except: hidden)]
+  if not hidden.is_empty() { found.push_unique(words_in(tokens, except: Set())) }
+  found
+}
+
+// Returns the words that a reader may see, with a line for each line, paragraph or table cell.
+fn words_in(tokens: [html.Token], except: Set<Size>) -> Text {
   // Text is skipped while any of the elements in `unseen` is open. They all have the same tag.
   var prose = Prose(), unseen = List<Text>()
 
   // An end tag has no attributes, so it ends a word if any start tag of its name has.
   var apart = Set<Text>()
-  for token in html.tokenizer(source) {
+  for at, token in tokens {
     match token {
       :start(tag) => {
         is_skipped = if unseen.last() is some(name) { name == tag.name } else { is_unseen(tag) }
@@ -28,7 +39,7 @@ pub fn from_html(source: Str) -> Text {
         if appearance.separates_words(name) { prose.add("\n") }
         if apart.has(name) { prose.end_word() }
       }
-      :text(words) => if unseen.is_empty() { prose.add(words) }
+      :text(words) => if unseen.is_empty() and not except.has(at) { prose.add(words) }
       :comment(_) => {}
     }
   }
@@ -73,7 +84,7 @@ fn is_letter_or_accent(c: Char) -> Bool {
   unicode.is_letter(c) or unicode.category(c) is :nonspacing_mark | :spacing_mark | :enclosing_mark
 }
 
-// Staff can't have approved words that their own viewer hides from them.
+// No viewer shows what's in such an element.
 fn is_unseen(tag: html.Tag) -> Bool {
   if html.is_void(tag.name) { return false }
   style = appearance.read_style(tag.get("style") else "", tag.get("hidden"))
@@ -96,7 +107,7 @@ pub fn readings(text: Str) -> List<Text> {
   if not text.has('<') and not text.has('&') and not text.has('%') { return [text] }
 
   var found: List<Text> = [text]
-  for form in [from_html(text), html.unescape(text), text] {
+  for form in html_readings(text) + [html.unescape(text), text] {
     // A mail scanner escapes a link again, to put it inside its own.
     once = without_percent_escapes(form)
     for reading in [once, without_percent_escapes(once), form] { found.push_unique(reading) }

@@ -1,3 +1,5 @@
+fn from_html(source: Str) -> Text { html_readings(source)[0] }
+
 test "words are kept, and markup is dropped" {
   expect from_html("Open <b>daily</b>,  9&nbsp;to 5 &amp; later") == "Open daily, 9 to 5 & later"
   expect from_html("depth <5 cm, a < b") == "depth <5 cm, a < b"
@@ -34,6 +36,11 @@ test "words that an element hides stay hidden" {
     "<img hidden>",
   )
   expect from_html("Museum<br>{hidden}Open daily") == "Museum\nOpen daily"
+}
+
+test "a self-closed tag is left open, and only a hidden element drops all that follows" {
+  expect from_html("Museum<div hidden><span/></div> burial") == "Museum"
+  expect from_html("Museum<noscript><b>scripts</noscript> hours") == "Museum hours"
 }
 
 table Look    | attributes: Str                         | hides: Bool {
