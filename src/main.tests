@@ -730,3 +730,18 @@ test "words after a hidden element are searched, unless a tag in it is left open
     expect copied_descriptions() == ["", "Open daily"]
   })
 }
+
+test "the review points once to a path that places share, for any of its rows" with scenarios {
+  body = [1, 11, 21].map(at => placemark("Site", "", point("-100.5{at},40.253"))).join("")
+    + public_place("Overlook", "See 45KI2")
+    + public_place("Kiosk", "See 45KI3")
+  rows = [0, 1, 2].map(at => "Map / Site,restricted,45KI{at}\n").join("")
+  with_tool(() => {
+    write_file("map.kml", document(body))
+    write_file("sheet.csv", heading + rows)
+    stdout = "Places: 2 public, 3 restricted, 0 withheld. 1 item to review.\n"
+    expect run_command(share_with_sheet) == CommandResult { exit_code: 3, stdout }
+    expect copied_descriptions() == ["", "See 45KI3"]
+    expect contents("review.txt").ends_with("> See 45KI2\n    has the name of Map / Site\n")
+  })
+}
