@@ -5,9 +5,17 @@ import resource
 import subprocess
 
 
-def place(name, number):
+def place(name, number, fields=""):
     at = f"{-100 - number % 250 / 1000:.3f},{40 + number // 250 / 1000:.3f}"
-    return f"<Placemark><name>{name}</name><Point><coordinates>{at}</coordinates></Point></Placemark>"
+    return f"<Placemark><name>{name}</name>{fields}<Point><coordinates>{at}</coordinates></Point></Placemark>"
+
+
+def public_place(name, number):
+    return place(name, number, '<ExtendedData><Data name="sharing">public</Data></ExtendedData>')
+
+
+def folder(name, _number):
+    return f"<Folder><name>{name}</name></Folder>"
 
 
 def seconds_for(features, rows):
@@ -19,16 +27,30 @@ def seconds_for(features, rows):
 
     arguments = ["map.kml", "--copy", "copy.kml", "--review", "review.txt", "--sheet", "sheet.csv"]
     before = resource.getrusage(resource.RUSAGE_CHILDREN)
-    subprocess.run([os.environ["PROGRAM"], *arguments], check=True)
+    subprocess.run([os.environ["PROGRAM"], *arguments], check=True, stdout=subprocess.DEVNULL)
     after = resource.getrusage(resource.RUSAGE_CHILDREN)
     return after.ru_utime + after.ru_stime - before.ru_utime - before.ru_stime
 
 
-def seconds_with(names):
-    features = [place(name, i) for i, name in enumerate(names)]
-    return seconds_for(features, [f"Map / {name},restricted,45KI{i}" for i, name in enumerate(names)])
+def seconds_with(feature, level, names, in_one_cell=False):
+    """Gives each feature another name, with a piece that's searched for too."""
+    paths = [f"Map / {name or '(no name)'}" for name in names]
+    others = [f"Cairn (45KI{i:05})" for i in range(len(names))]
+    cells = [(paths[0], ";".join(others))] if in_one_cell else zip(paths, others)
+    rows = [f"{path},{level},{cell}" for path, cell in cells]
+    return seconds_for([feature(name, i) for i, name in enumerate(names)], rows)
 
 
-own = seconds_with([f"Site {i}" for i in range(2000)])
-shared = seconds_with(["Site"] * 2000)
-assert shared < 2 * own + 0.5, f"{shared:.1f} s, against {own:.1f} s"
+# The small sizes come first, so that a cost which grows too fast fails before it fills the memory.
+for count in [2000, 8000, 50_000]:
+    for feature, level in [(place, "restricted"), (folder, "withheld"), (public_place, "")]:
+        own = seconds_with(feature, level, [f"Site {i}" for i in range(count)])
+        for sharing, names, in_one_cell in [
+            ("one name", ["Site"] * count, False),
+            ("no name", [""] * count, False),
+            ("two names in turn", ["Site", "Camp"] * (count // 2), False),
+            ("one cell", ["Site"] * count, True),
+        ]:
+            shared = seconds_with(feature, level, names, in_one_cell)
+            problem = f"{count} of {feature.__name__} with {sharing}: {shared:.1f} s, against {own:.1f} s"
+            assert shared < 2 * own + 0.5, problem
