@@ -7,6 +7,10 @@ pub data HeritageMap {
   places: List<Place> = [],
   folders: List<Folder> = [],
   paths: List<Text> = [],  // one for each place and folder, in the map's order
+
+  // The sheet's other names for each path. They aren't in the labels, since thousands of places
+  // may share both a path and its thousands of names.
+  sheet_names: Map<Text, List<Text>> = Map(),
 }
 
 // What staff wrote on a place or a folder, as plain text.
@@ -15,8 +19,8 @@ pub data Label {
   name: Text = "",
   description: Text = "",
 
-  // KML allows only one of each, so any more are never shared. Nor are the sheet's names, or a
-  // description with the words that only some viewers show. But they're just as secret.
+  // KML allows only one of each, so any more are never shared, and nor is a description with the
+  // words that only some viewers show. But they're just as secret.
   other_names: List<Text> = [],
   other_descriptions: List<Text> = [],
 }
@@ -91,30 +95,90 @@ pub fn Folder.protected_label(self) -> Label? {
   if sharing.strictest(@levels) != :public { @label } else { none }
 }
 
+pub spec fn HeritageMap.sheet_names_for(self, path: Str) -> [Text] {
+  @sheet_names.get(path) else []
+}
+
+pub spec fn HeritageMap.protects(self, label: Label) -> Bool {
+  (any place in @places { place.level() != :public and place.label == label })
+    or any folder in @folders { folder.is_protected() and folder.label == label }
+}
+
+// The labels are those of the protected places and folders. Each of the sheet's names for one of
+// them is on some label with its path.
+pub spec fn HeritageMap.has_protected_labels(self, labels: [Label]) -> Bool {
+  (every own: Label {
+    if @protects(own) {
+      (any label in labels { is_named_from(label, own, @sheet_names_for(own.path)) })
+        and any label in labels { has_names(label, own.path, @sheet_names_for(own.path)) }
+    }
+  })
+    and every label in labels {
+      any own: Label {
+        @protects(own) and is_named_from(label, own, @sheet_names_for(own.path))
+      }
+    }
+}
+
+// The first label with each path also gets the sheet's names for it.
 pub fn HeritageMap.protected_labels(self) -> List<Label> {
-  claim every place in @places { place.level() == :public or result.has(place.label) }
-  claim every folder in @folders {
-    folder.levels.all(level => level == :public) or result.has(folder.label)
-  }
+  claim @has_protected_labels(result)
 
-  claim every folder in @folders {
-    if folder.is_protected() { result.has(folder.label) }
-  }
+  @with_sheet_names(@own_labels())
+}
 
-  claim every label in result {
-    (any place in @places { place.level() != :public and place.label == label })
-      or any folder in @folders { folder.is_protected() and folder.label == label }
-  }
+// The label is `own`, either with all of these names added or with none.
+spec fn is_named_from(label: Label, own: Label, names: [Text]) -> Bool {
+  label.path == own.path
+    and label.name == own.name
+    and label.description == own.description
+    and label.other_descriptions == own.other_descriptions
+    and (label.other_names == own.other_names or label.other_names == own.other_names + names)
+}
 
-  claim identical(result, labels_of_places(@places) + labels_of_folders(@folders))
+spec fn has_names(label: Label, path: Str, names: [Text]) -> Bool {
+  label.path == path and every name in names { label.other_names.has(name) }
+}
+
+fn HeritageMap.own_labels(self) -> List<Label> {
+  claim every label: Label { result.has(label) == @protects(label) }
 
   labels_of_places(@places) + labels_of_folders(@folders)
 }
 
-pub fn labels_of_places(places: [Place]) -> List<Label> {
+fn HeritageMap.with_sheet_names(self, take labels: List<Label>) -> List<Label> {
+  claim result.size == (old labels).size
+  claim every at, own in old labels { is_named_from(result[at], own, @sheet_names_for(own.path)) }
+  claim every own in old labels {
+    any label in result { has_names(label, own.path, @sheet_names_for(own.path)) }
+  }
+
+  var named = Set<Text>()
+  for at, edit label in labels {
+    invariant every i in 0..at {
+      is_named_from(labels[i], (old labels)[i], @sheet_names_for((old labels)[i].path))
+    }
+
+    invariant every i in 0..at {
+      not @sheet_names.has(labels[i].path) or named.has(labels[i].path)
+    }
+
+    invariant every path in named {
+      any i in 0..at { has_names(labels[i], path, @sheet_names_for(path)) }
+    }
+
+    if @sheet_names.get(label.path) is some(names) and named.add(label.path) {
+      label.other_names.extend(names)
+    }
+  }
+
+  labels
+}
+
+fn labels_of_places(places: [Place]) -> List<Label> {
   places.filter_map(place => place.protected_label())
 }
 
-pub fn labels_of_folders(folders: [Folder]) -> List<Label> {
+fn labels_of_folders(folders: [Folder]) -> List<Label> {
   folders.filter_map(folder => folder.protected_label())
 }

@@ -48,6 +48,12 @@ pub fn read(source: [u8], sheet: Sheet = Sheet.of([])) -> HeritageMap {
     has_its_rows(result, sheet) and every row in sheet.rows { row.fits(result) }
   }
 
+  claim if succeeds {
+    every row in sheet.rows {
+      every name in row.other_names { result.sheet_names_for(row.path).has(name) }
+    }
+  }
+
   // The harm: a place is exposed, though staff have protected it in the sheet.
   claim if succeeds {
     every place in result.places {
@@ -65,6 +71,7 @@ pub fn read(source: [u8], sheet: Sheet = Sheet.of([])) -> HeritageMap {
 
   var map = HeritageMap {}
   read_children(edit map, root, sheet, "", [], is_misplaced: false)
+  map.sheet_names = sheet.names
   if sheet.first_bad_row(map) is some(bad) { fail Refusal.bad_row(bad) }
   map
 }
@@ -108,7 +115,7 @@ fn read_children(
   for element in parent.children {
     match role(kml_tag(element)) {
       :folder => {
-        label = read_label(element, sheet, parent_path)
+        label = read_label(element, parent_path)
         refuse_unread_fields(element, label.path, :folder)
         levels = enclosing + read_levels(element, sheet, label.path)
         prove sheet.is_applied_to(label, levels)
@@ -140,7 +147,7 @@ fn read_place(
   claim if succeeds { stays_on_the_grid(result) }
   claim if succeeds { sheet.is_applied_to(result.label, result.own_levels) }
 
-  label = read_label(element, sheet, parent_path)
+  label = read_label(element, parent_path)
   shapes = kml_shapes.shapes_in(element) catch _ { fail Refusal.bad_coordinates(label.path) }
   own_levels = read_levels(element, sheet, label.path)
   place = Place { label, own_levels, enclosing_levels: enclosing, shapes, is_misplaced }
@@ -160,9 +167,7 @@ fn read_place(
   place
 }
 
-fn read_label(element: Element, sheet: Sheet, parent_path: Str) -> Label {
-  claim every name in sheet.names_for(result.path) { result.other_names.has(name) }
-
+fn read_label(element: Element, parent_path: Str) -> Label {
   var names = List<Text>(), descriptions = List<Text>()
   for child in element.children {
     match kml_tag(child) {
@@ -176,8 +181,7 @@ fn read_label(element: Element, sheet: Sheet, parent_path: Str) -> Label {
   description = if descriptions.is_empty() { "" } else { descriptions.remove(0) }
   shown = if name.is_empty() { "(no name)" } else { name }
   path = if parent_path.is_empty() { shown } else { "{parent_path} / {shown}" }
-  other_names = names + sheet.names_for(path)
-  Label { path, name, description, other_names, other_descriptions: descriptions }
+  Label { path, name, description, other_names: names, other_descriptions: descriptions }
 }
 
 // All the text, at any depth, since the search would miss a name that was only partly read.

@@ -3,7 +3,7 @@ part of kml_writer
 
 import ./grid
 import ./heritage_map { Label }
-import ./secrets { gives_label, gives_secret }
+import ./secrets { gives_label, gives_secret, gives_words }
 
 spec fn are_in_one_square(a: Position, b: Position) -> Bool {
   is_in_square(b, row_at(a.latitude), column_at(a.longitude))
@@ -33,6 +33,7 @@ spec fn is_unseen_move(before: Place, after: Place) -> Bool {
 
 pub proof fn moves_never_change_the_file(before: HeritageMap, after: HeritageMap, margin: Margin) {
   require before.folders == after.folders, before.places.size == after.places.size
+  require before.sheet_names == after.sheet_names
   require every i in 0..before.places.size { is_unseen_move(before.places[i], after.places[i]) }
 
   claim if disclosure.disclose(before, margin) returns first
@@ -41,6 +42,10 @@ pub proof fn moves_never_change_the_file(before: HeritageMap, after: HeritageMap
   }
 
   same_public_places(before.places, after.places)
+  prove every text: Text, label: Label {
+    gives_words(text, label, before) == gives_words(text, label, after)
+  }
+
   prove every text: Text { gives_secret(text, before) == gives_secret(text, after) }
   prove every i in 0..before.places.size {
     if before.places[i].level() == :restricted {
@@ -54,24 +59,26 @@ pub proof fn moves_never_change_the_file(before: HeritageMap, after: HeritageMap
   disclosure.nothing_else_is_disclosed(before, after, margin)
 }
 
-// No public name or description gives the label's name or description.
+// No public name or description gives the words that the label has in this map.
 spec fn is_unmentioned(label: Label, map: HeritageMap) -> Bool {
   every place in map.places {
     if place.level() == :public {
-      not gives_label(place.label.name, label) and not gives_label(place.label.description, label)
+      not gives_words(place.label.name, label, map)
+        and not gives_words(place.label.description, label, map)
     }
   }
 }
 
-spec fn have_same_words(a: Label, b: Label) -> Bool {
+spec fn have_same_words(a: Label, b: Label, before: HeritageMap, after: HeritageMap) -> Bool {
   a.name == b.name
     and a.description == b.description
     and a.other_names == b.other_names
     and a.other_descriptions == b.other_descriptions
+    and before.sheet_names_for(a.path) == after.sheet_names_for(b.path)
 }
 
-spec fn is_unseen_rewording(before: Label, after: Label, map: HeritageMap) -> Bool {
-  have_same_words(before, after) or (is_unmentioned(before, map) and is_unmentioned(after, map))
+spec fn is_unseen_rewording(a: Label, b: Label, before: HeritageMap, after: HeritageMap) -> Bool {
+  have_same_words(a, b, before, after) or (is_unmentioned(a, before) and is_unmentioned(b, after))
 }
 
 // Protected places and folders can be renamed and redescribed, so long as no public text gives
@@ -87,13 +94,13 @@ pub proof fn rewording_never_changes_the_file(
       and if was.level() == :public {
         after.places[i].label == was.label
       } else {
-        is_unseen_rewording(was.label, after.places[i].label, before)
+        is_unseen_rewording(was.label, after.places[i].label, before, after)
       }
   }
 
   require every i, was in before.folders {
     after.folders[i].levels == was.levels
-      and is_unseen_rewording(was.label, after.folders[i].label, before)
+      and is_unseen_rewording(was.label, after.folders[i].label, before, after)
   }
 
   claim if disclosure.disclose(before, margin) returns first
@@ -103,7 +110,13 @@ pub proof fn rewording_never_changes_the_file(
 
   same_public_places(before.places, after.places)
   prove every text: Text, a: Label, b: Label {
-    if have_same_words(a, b) { gives_label(text, a) == gives_label(text, b) }
+    if have_same_words(a, b, before, after) { gives_label(text, a) == gives_label(text, b) }
+  }
+
+  prove every text: Text, a: Label, b: Label {
+    if have_same_words(a, b, before, after) {
+      gives_words(text, a, before) == gives_words(text, b, after)
+    }
   }
 
   prove every place in before.places {
@@ -130,7 +143,14 @@ pub proof fn a_withheld_place_never_changes_the_file(
   require 0 <= at < after.places.size, after.places[at].level() == :withheld
   require before.places == after.places[..at] + after.places[at + 1..],
     before.folders == after.folders
-  require is_unmentioned(after.places[at].label, before)
+  require is_unmentioned(after.places[at].label, after)
+
+  // Its rows may come and go with it.
+  require every label: Label {
+    if before.protects(label) {
+      before.sheet_names_for(label.path) == after.sheet_names_for(label.path)
+    }
+  }
 
   claim if disclosure.disclose(before, margin) returns first
       and disclosure.disclose(after, margin) returns second {
@@ -144,12 +164,13 @@ proof fn same_secrets(text: Str, a: HeritageMap, b: HeritageMap) {
   require a.places.size == b.places.size, a.folders.size == b.folders.size
   require every i, place in a.places {
     place.level() == b.places[i].level()
-      and gives_label(text, place.label) == gives_label(text, b.places[i].label)
+      and (place.level() == :public
+        or gives_words(text, place.label, a) == gives_words(text, b.places[i].label, b))
   }
 
   require every i, folder in a.folders {
     folder.levels == b.folders[i].levels
-      and gives_label(text, folder.label) == gives_label(text, b.folders[i].label)
+      and gives_words(text, folder.label, a) == gives_words(text, b.folders[i].label, b)
   }
 
   claim gives_secret(text, a) == gives_secret(text, b)

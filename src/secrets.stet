@@ -1,4 +1,6 @@
 // The names and descriptions of protected places and folders, which mustn't appear in public text.
+part proofs/secrets
+
 import ./heritage_map { Field, HeritageMap, Label }
 import ./phrases { Finder, are_spelled_alike, gives }
 import ./pieces { is_piece_of }
@@ -51,11 +53,30 @@ pub spec fn gives_label(text: Str, label: Label) -> Bool {
   gives_field(text, label, :name) or gives_field(text, label, :description)
 }
 
+spec fn gives_name(text: Str, name: Str) -> Bool {
+  opaque
+  any phrase: Text {
+    (phrase == name or is_piece_of(name, phrase)) and gives(text, phrase)
+  }
+}
+
+// The text gives the label's own words, or one of the names that the sheet has for its path.
+pub spec fn gives_words(text: Str, label: Label, map: HeritageMap) -> Bool {
+  opaque
+  gives_label(text, label) or any name: Text {
+    map.sheet_names_for(label.path).has(name) and gives_name(text, name)
+  }
+}
+
 // The text gives a protected place's or folder's name, a piece of that, or its description.
 pub spec fn gives_secret(text: Str, map: HeritageMap) -> Bool {
   opaque
-  (any place in map.places { place.level() != :public and gives_label(text, place.label) })
-    or any folder in map.folders { folder.is_protected() and gives_label(text, folder.label) }
+  (any place in map.places {
+    place.level() != :public and gives_words(text, place.label, map)
+  })
+    or any folder in map.folders {
+      folder.is_protected() and gives_words(text, folder.label, map)
+    }
 }
 
 // `found` points staff to a place or a folder that has this phrase, however it's spelled there.
@@ -217,7 +238,14 @@ pub fn Secrets.of_map(map: HeritageMap) -> Secrets {
   claim result.labels == map.protected_labels()
   claim result.are_those_of(map)
 
-  Secrets.of(map.protected_labels())
+  labels = map.protected_labels()
+  prove every text: Text {
+    gives_secret(text, map) == any label in labels { gives_label(text, label) }
+  } by {
+    labels_hold_the_secrets(text, map, labels)
+  }
+
+  Secrets.of(labels)
 }
 
 pub spec fn Secrets.are_those_of(self, map: HeritageMap) -> Bool {

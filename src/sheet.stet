@@ -14,7 +14,7 @@ pub data Row {
 pub type Sheet {
   pub readonly rows: List<Row>,
   levels: Map<Text, List<Level>>,
-  names: Map<Text, List<Text>>,
+  pub readonly names: Map<Text, List<Text>>,
 }
   claim are_levels_of(@rows, @levels)
   claim are_names_of(@rows, @names)
@@ -39,12 +39,11 @@ spec fn gives_name(rows: [Row], path: Str, name: Str) -> Bool {
   any row in rows { row.path == path and row.other_names.has(name) }
 }
 
-// A place or a folder has the level and the names of every row for its path.
+// A place or a folder has the level of every row for its path.
 pub spec fn Sheet.is_applied_to(self, label: Label, levels: [Level]) -> Bool {
   every row in @rows {
-    if row.path == label.path {
-      (if sharing.parse_level(row.level) is some(level) { levels.has(level) })
-        and every name in row.other_names { label.other_names.has(name) }
+    if row.path == label.path and sharing.parse_level(row.level) is some(level) {
+      levels.has(level)
     }
   }
 }
@@ -71,12 +70,6 @@ pub fn Sheet.levels_for(self, path: Str) -> List<Level> {
   claim every level: Level { result.has(level) == gives_level(@rows, path, level) }
 
   @levels.get(path) else []
-}
-
-pub fn Sheet.names_for(self, path: Str) -> List<Text> {
-  claim every name: Text { result.has(name) == gives_name(@rows, path, name) }
-
-  @names.get(path) else []
 }
 
 pub type Fault = extra_cells | unknown_level | no_match | several_public_places
