@@ -1,11 +1,11 @@
 # Notes
 
 ## Open questions
-- Is a hole in a restricted polygon part of the place? We take it to be. Holes are filled with no
-  margin, and a margin never takes a square out (rule 12), so a large hole's squares stay in the
-  area even where they're more than the margin plus 5 km from its edge.
+None.
 
 ## Rules that must always hold
+README.md's "What it misses" has the exceptions that we've accepted.
+
 1. A place that we haven't given a sharing level of its own is withheld, whatever its folder's.
 2. The strictest level on a place, or on any folder around it, wins.
 3. Moving a restricted point within its grid square never changes the shared file, with any margin.
@@ -44,7 +44,7 @@
 - The grid's squares are 0.02°, from 0°, 0°. A point on a grid line is in the square to its north
   or east.
 - A restricted line runs straight in longitude and latitude between its points. A restricted
-  polygon's holes are filled, and so is an inner ring that lies outside it.
+  polygon's holes are part of the place, however large, and so is an inner ring that lies outside it.
 - Squares that share a side are one area. Areas are numbered from south to north.
 - A margin is measured from the whole of each square that a restricted place touches, and not from
   the place, so that rules 3 and 11 both hold. It adds whole rows and columns, corners included.

@@ -1,4 +1,10 @@
 # Reviews
+Each review describes the program as it was then. Since the second:
+- **Mended:** the first review's bugs 1 and 2, the second's bugs 1 and 3, and the gaps of padded
+  numbers, other names on two lines, and names that are escaped twice.
+- **Left as they are, by the owner's choice:** the other three bugs, and the gaps that the top four
+  lists in README.md's "What it misses" warn of. A restricted polygon's hole is part of the place.
+- The other gaps still stand.
 
 ## 2027-01-07, of 21b2f3c
 
