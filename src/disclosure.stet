@@ -186,6 +186,8 @@ pub proof fn nothing_else_is_disclosed(a: HeritageMap, b: HeritageMap, margin: M
   if disclose(a, margin) returns first and disclose(b, margin) returns second {
     same_margins(a.places, b.places, margin)
     grid.same_squares_merge_alike(first.squares, second.squares)
+
+    // Each copy is made from its map's public places alone, and those are the same.
     only_public_places_count(a.places, a)
     only_public_places_count(b.places, b)
     filter_map_same(

@@ -155,6 +155,7 @@ fn HeritageMap.with_sheet_names(self, take labels: List<Label>) -> List<Label> {
 
   var named = Set<Text>()
   for at, edit label in labels {
+    // Each label so far has gained its path's names or nothing, and each named path has a holder.
     invariant every i in 0..at {
       is_named_from(labels[i], (old labels)[i], @sheet_names_for((old labels)[i].path))
     }

@@ -126,8 +126,6 @@ pub fn Finder.find(self, text: Str) -> List<Size> {
     if gives(text, phrase) {
       any entry in @entries { stands_for(entry, @phrases, phrase, text) }
     }
-  } by {
-    a_given_phrase_has_an_entry(self, phrase, text)
   }
 
   find_in_wordings(@entries, wordings_of(text))

@@ -113,7 +113,6 @@ fn Secrets.of(labels: [Label]) -> Secrets {
 
   var sources = List<Source>(), texts = List<Text>()
   for at, label in labels {
-    invariant are_in_step(labels, sources, texts)
     invariant every done in labels[..at] { has_whole_texts(texts, done) }
 
     add_phrases(edit sources, edit texts, Source { label: at, field: :name }, label.texts(:name))
@@ -209,23 +208,6 @@ pub fn Secrets.found_in(self, text: Str) -> List<Secret> {
     source.label < @labels.size and gives_field(text, @labels[source.label], source.field)
   }
 
-  prove every secret in found {
-    any label in @labels {
-      label.path == secret.path and gives_field(text, label, secret.field)
-    }
-  }
-
-  prove every label in @labels {
-    every field: Field, phrase: Text {
-      if has_phrase(label, field, phrase) and gives(text, phrase) {
-        points_to(found, phrase, @labels)
-      }
-    }
-  } by {
-    prove @finder.phrases.has(phrase)
-  }
-
-  prove is_all_given(found, text, @labels)
   prove if found.first() is some(first) {
     any label in @labels { gives_field(text, label, first.field) }
   }

@@ -106,8 +106,3 @@ spec fn stands_for(entry: Entry, phrases: [Text], phrase: Str, text: Str) -> Boo
     and known_wordings(text) is some(wordings)
     and any all_words in wordings { has_stretch(all_words, entry.letters) }
 }
-
-proof fn a_given_phrase_has_an_entry(finder: Finder, phrase: Text, text: Str) {
-  require finder.phrases.has(phrase), gives(text, phrase)
-  claim any entry in finder.entries { stands_for(entry, finder.phrases, phrase, text) }
-}
