@@ -71,8 +71,9 @@ README.md's "What it misses" has the exceptions that we've accepted.
   of one, the review gives the first, but one that has it as a whole name or description comes
   before one that has it as a piece.
 - Each text is also read without the zeros that begin its runs of digits, in any script, and either
-  reading of one may match either of the other. So "Camp 01005" is found in "Camp 1,005". If "Site 01"
-  and "Site 1" are both protected, the review gives the second for "Site 1", and both for "Site 01".
+  reading of one may match either of the other. So "Camp 01005" is found in "Camp 1,005". If both
+  "Site 01" and "Site 1" are protected, the review gives the second for "Site 1", and both for
+  "Site 01".
 - A name is cut, and its pieces are counted, both as it's written and without its tags and escapes.
   A glottal stop or an ʻokina counts toward a piece's six letters, though the search ignores it.
 - A public place is at a protected location if one of its points or corners is within 0.0003° (about
@@ -84,8 +85,8 @@ README.md's "What it misses" has the exceptions that we've accepted.
   Spaces and line breaks may surround the marks. The last part may have decimals, or be 60 or more.
 - Only the user who ran the command can read the review. Both output files are replaced if they
   exist.
-- A sheet's other names never label a place or a folder, and are never copied as its name. A line
-  break is LF, CR or both, and a cell of just semicolons and line breaks is blank.
+- A sheet's other names never label a place or a folder, and are never copied as its name. The line
+  breaks that part them are LF, CR or both. A cell of just those and semicolons is blank.
 - A row with more cells than the first is refused, even if they're blank or it sets nothing.
 - A `public` row may match several folders, or folders and one place. Overlays, links, tours and
   places that are withheld anyway all count toward "more than one place".
