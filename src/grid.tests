@@ -1,8 +1,5 @@
+import ./samples { positions }
 import ./shapes { Polygon }
-
-fn positions(text: Str) -> List<Position> {
-  shapes.parse_coordinates(text) else panic("the test's coordinates are valid")
-}
 
 fn polygon(text: Str) -> Shape {
   :polygon(Polygon { outer: shapes.closed_ring(positions(text)) })

@@ -1,12 +1,9 @@
 import ./element_tree { ElementTree }
+import ./samples { positions }
 
 fn read(body: Str) -> List<Shape> {
   namespaces = `xmlns="http://www.opengis.net/kml/2.2" xmlns:gx="http://www.google.com/kml/ext/2.2"`
   shapes_in(ElementTree.parse("<Placemark {namespaces}>{body}</Placemark>"))
-}
-
-fn positions(text: Str) -> List<Position> {
-  shapes.parse_coordinates(text) else panic("the test's coordinates are valid")
 }
 
 fn point(text: Str) -> Shape { :point(positions(text)[0]) }

@@ -1,6 +1,8 @@
 // These tests run the real main on a simulated machine.
 import server/scenarios { CommandResult, check_all_or_nothing, read_file, run_command, write_file }
-import ./samples { description, folder, kml, placemark, point }
+import ./samples {
+  description, document, folder, kml, placemark, point, polygon, public_place, site,
+}
 import ./shapes
 import ./sharing { Level }
 
@@ -11,6 +13,16 @@ fn office_map() -> Text {
   )
 }
 
+// A map as Google Earth saves it, with no data fields.
+fn drawn_map() -> Text {
+  visitors = placemark("Overlook", "", description("Near Eagle Rock") + point("-120.45,46.21"))
+    + placemark("Museum, main hall", "", description("Open weekdays") + point("-120.43,46.23"))
+  sites = placemark("Site 4", "", point("-120.511,46.253"))
+    + placemark("Untitled Placemark", "", point("-120.611,46.353"))
+    + placemark("Untitled Placemark", "", point("-120.711,46.453"))
+  document(folder("Visitors", "", visitors) + folder("Sites", "", sites))
+}
+
 fn with_tool(scene: fn()) {
   scenarios.run(main, autostart: false, files: [("map.kml", office_map())], scene)
 }
@@ -18,6 +30,55 @@ fn with_tool(scene: fn()) {
 fn contents(path: Str) -> Text { read_file(path) else panic("{path} wasn't written") }
 
 const share = "map.kml --copy copy.kml --review review.txt"
+const share_with_sheet = "{share} --sheet sheet.csv"
+const new_sheet = "map.kml --new-sheet sheet.csv"
+const heading = "place,sharing,other names\n"
+
+fn output_files() -> List<List<u8>?> {
+  ["copy.kml", "review.txt", "sheet.csv"].map(name => scenarios.read_file_bytes(name))
+}
+
+// The run ends with this code and message, and every output is as it was, or is still absent.
+fn expect_stop(arguments: Str, exit_code: u8, message: Str) {
+  before = output_files()
+  expect run_command(arguments) == CommandResult { exit_code, stderr: "heritage-map: {message}\n" }
+  expect output_files() == before
+}
+
+fn expect_refusal(arguments: Str, problem: Str) {
+  expect_stop(arguments, 1, "nothing was written: {problem}")
+}
+
+fn expect_wrong_option(arguments: Str, problem: Str) {
+  expect_stop(arguments, 2, "{problem} (see --help)")
+}
+
+fn expect_sheet_refusal(map: Str, sheet_csv: [u8], problem: Str) {
+  write_file("map.kml", map)
+  write_file("sheet.csv", sheet_csv)
+  expect_refusal(share_with_sheet, problem)
+}
+
+fn expect_review(places: [Text], summary: Str) {
+  write_file("map.kml", kml(places.join("")))
+  expect run_command(share) == CommandResult { exit_code: 3, stdout: "Places: {summary}\n" }
+}
+
+fn copied_descriptions() -> List<Text> {
+  kml_reader.read(contents("copy.kml")).places
+    .filter(place => place.shapes is [:point(_)])
+    .map(place => place.label.description)
+}
+
+// Returns the coordinates of each area's outer ring.
+fn copied_areas() -> List<Text> {
+  kml_reader.read(contents("copy.kml")).places
+    .filter_map(place => if place.shapes is [:polygon(area)] {
+      shapes.format_coordinates(area.outer)
+    } else {
+      none
+    })
+}
 
 test "the copy has the public place and an area" with scenarios {
   with_tool(() => {
@@ -37,8 +98,7 @@ test "a map that's refused leaves the last copy as it was" with scenarios {
     write_file("copy.kml", "last year's")
     write_file("map.kml", kml(folder("Sites", "secret", "")))
     problem = `"Sites" has the sharing level "secret"; use public, restricted or withheld`
-    expect run_command(share)
-      == CommandResult { exit_code: 1, stderr: "heritage-map: nothing was written: {problem}\n" }
+    expect_refusal(share, problem)
     expect contents("copy.kml") == "last year's"
   })
 }
@@ -68,9 +128,7 @@ test "each kind of refusal says what to mend, and writes nothing" with scenarios
   )
   with_tool(() => {
     write_file("map.kml", map)
-    expect run_command(share)
-      == CommandResult { exit_code: 1, stderr: "heritage-map: nothing was written: {problem}\n" }
-    expect read_file("copy.kml") is none and read_file("review.txt") is none
+    expect_refusal(share, problem)
   })
 }
 
@@ -171,8 +229,7 @@ test "a restricted place isn't shared with part of its shape missing" with scena
     shapes = "<MultiGeometry>{point("1,2")}{unread}</MultiGeometry>"
     write_file("map.kml", kml(placemark("a", "restricted", shapes)))
     problem = `"a" has coordinates that aren't in a proper point, line or polygon; redraw it`
-    expect run_command(share)
-      == CommandResult { exit_code: 1, stderr: "heritage-map: nothing was written: {problem}\n" }
+    expect_refusal(share, problem)
   })
 }
 
@@ -189,9 +246,7 @@ test "a folder's sharing field that isn't read as its level refuses the map" wit
     write_file("map.kml", kml("<Document><name>Map</name>{graves}</Document>"))
     problem = "\"Map / Graves\" has a field \"{name}\" that isn't read as its level; "
       + "a level must be named \"sharing\" and be a value in ExtendedData"
-    expect run_command(share)
-      == CommandResult { exit_code: 1, stderr: "heritage-map: nothing was written: {problem}\n" }
-    expect read_file("copy.kml") is none and read_file("review.txt") is none
+    expect_refusal(share, problem)
   })
 }
 
@@ -215,25 +270,6 @@ test "a GIS export's columns, and a place's other fields, don't refuse it" with 
       stdout: "Places: 1 public, 0 restricted, 0 withheld. Nothing to review.\n",
     }
   })
-}
-
-fn site(name: Str, level: Str, more: Str = "") -> Text {
-  placemark(name, level, more + point("-120.511,46.253"))
-}
-
-fn public_place(name: Str, told: Str) -> Text {
-  placemark(name, "public", description(told) + point("-120.3,46.37"))
-}
-
-fn expect_review(places: [Text], summary: Str) {
-  write_file("map.kml", kml(places.join("")))
-  expect run_command(share) == CommandResult { exit_code: 3, stdout: "Places: {summary}\n" }
-}
-
-fn copied_descriptions() -> List<Text> {
-  kml_reader.read(contents("copy.kml")).places
-    .filter(place => place.shapes is [:point(_)])
-    .map(place => place.label.description)
 }
 
 test "text that gives a piece of a protected name is left out" with scenarios {
@@ -304,24 +340,10 @@ test "a protected place's second name is searched for" with scenarios {
   })
 }
 
-// A map as Google Earth saves it, with no data fields.
-fn drawn_map() -> Text {
-  visitors = placemark("Overlook", "", description("Near Eagle Rock") + point("-120.45,46.21"))
-    + placemark("Museum, main hall", "", description("Open weekdays") + point("-120.43,46.23"))
-  sites = placemark("Site 4", "", point("-120.511,46.253"))
-    + placemark("Untitled Placemark", "", point("-120.611,46.353"))
-    + placemark("Untitled Placemark", "", point("-120.711,46.453"))
-  document(folder("Visitors", "", visitors) + folder("Sites", "", sites))
-}
-
-fn document(body: Str) -> Text { kml("<Document><name>Map</name>{body}</Document>") }
-
-const start = "map.kml --new-sheet sheet.csv"
-
 test "a new sheet has a row for each path" with scenarios {
   with_tool(() => {
     write_file("map.kml", drawn_map())
-    expect run_command(start) == CommandResult { stdout: "Rows: 7.\n" }
+    expect run_command(new_sheet) == CommandResult { stdout: "Rows: 7.\n" }
     expect scenarios.read_file_bytes("sheet.csv") is some([0xef, 0xbb, 0xbf, ..])
     expect contents("sheet.csv").lines() == [
       "place,sharing,other names,kind",
@@ -351,37 +373,28 @@ test "a new sheet never replaces a file" with scenarios {
 test "a map that's refused gets no new sheet" with scenarios {
   with_tool(() => {
     write_file("map.kml", "<gpx/>")
-    stderr = "heritage-map: nothing was written: this isn't a KML map\n"
-    expect run_command(start) == CommandResult { exit_code: 1, stderr }
-    expect read_file("sheet.csv") is none
+    expect_refusal(new_sheet, "this isn't a KML map")
   })
 }
 
 test "a run makes either a new sheet, or a copy and its review" with scenarios {
   mixed = "--new-sheet can't be used with --copy, --review or --sheet"
   (arguments, problem) = each(
-    ("{start} --copy copy.kml", mixed),
-    ("{start} --review review.txt", mixed),
-    ("{start} --sheet other.csv", mixed),
+    ("{new_sheet} --copy copy.kml", mixed),
+    ("{new_sheet} --review review.txt", mixed),
+    ("{new_sheet} --sheet other.csv", mixed),
     ("{share} --sheet a.csv --sheet b.csv", "--sheet was given twice"),
     ("{share} --new-sheet sheet.csv", mixed),
     ("map.kml", "--copy is needed"),
     ("map.kml --review review.txt", "--copy is needed"),
     ("map.kml --copy copy.kml", "--review is needed"),
   )
-  with_tool(() => {
-    expect run_command(arguments)
-      == CommandResult { exit_code: 2, stderr: "heritage-map: {problem} (see --help)\n" }
-    expect ["sheet.csv", "copy.kml", "review.txt"].all(name => read_file(name) is none)
-  })
+  with_tool(() => { expect_wrong_option(arguments, problem) })
 }
 
 test "whatever fails, a new sheet is whole or absent" with scenarios {
-  with_tool(() => check_all_or_nothing(start))
+  with_tool(() => check_all_or_nothing(new_sheet))
 }
-
-const share_with_sheet = "{share} --sheet sheet.csv"
-const heading = "place,sharing,other names\n"
 
 test "an untouched new sheet changes nothing" with scenarios {
   with_tool(() => {
@@ -390,7 +403,7 @@ test "an untouched new sheet changes nothing" with scenarios {
     expect run_command(share) == CommandResult { exit_code: 3, stdout }
     without_sheet = (contents("copy.kml"), contents("review.txt"))
 
-    expect run_command(start).exit_code == 0
+    expect run_command(new_sheet).exit_code == 0
     expect run_command(share_with_sheet) == CommandResult { exit_code: 3, stdout }
     expect (contents("copy.kml"), contents("review.txt")) == without_sheet
   })
@@ -440,17 +453,9 @@ test "a sheet's levels count along with the map's" with scenarios {
   })
 }
 
-fn expect_refusal(map: Str, sheet_csv: [u8], problem: Str) {
-  write_file("map.kml", map)
-  write_file("sheet.csv", sheet_csv)
-  expect run_command(share_with_sheet)
-    == CommandResult { exit_code: 1, stderr: "heritage-map: nothing was written: {problem}\n" }
-  expect read_file("copy.kml") is none and read_file("review.txt") is none
-}
-
 test "a withheld folder that's been renamed stops the run" with scenarios {
   with_tool(
-    () => expect_refusal(
+    () => expect_sheet_refusal(
       document(folder("Burials", "", placemark("Marker", "", point("-120.611,46.353")))),
       "{heading}Map / Burials / Marker,public,\n\nMap / Graves,withheld,\n",
       `row 4 of the sheet, "Map / Graves", matches no place or folder; `
@@ -474,7 +479,7 @@ test "each other kind of bad row says where it is and what to mend" with scenari
     ),
   )
   with_tool(
-    () => expect_refusal(
+    () => expect_sheet_refusal(
       drawn_map(),
       "{heading}Map / Visitors / Overlook,public,\n{path},{rest}\n",
       "row 3 of the sheet, \"{path}\", {problem}",
@@ -492,13 +497,13 @@ test "a sheet that can't be read as one says how to save it" with scenarios {
         + "head it place,sharing,other names",
     ),
   )
-  with_tool(() => expect_refusal(drawn_map(), source, problem))
+  with_tool(() => expect_sheet_refusal(drawn_map(), source, problem))
 }
 
 test "a line that the sheet restricts can't cross the 180th meridian" with scenarios {
   across = "<LineString><coordinates>179.9,51.5 -179.9,51.6</coordinates></LineString>"
   with_tool(
-    () => expect_refusal(
+    () => expect_sheet_refusal(
       document(placemark("Canoe route", "", across)),
       "{heading}Map / Canoe route,restricted,\n",
       `"Map / Canoe route" crosses the 180th meridian; split it in two there`,
@@ -531,21 +536,6 @@ fn trail_map() -> Text {
 }
 
 const trail_summary = "Places: 1 public, 1 restricted, 0 withheld. Nothing to review.\n"
-
-fn polygon(ring: Str) -> Text {
-  "<Polygon><outerBoundaryIs><LinearRing><coordinates>{ring}</coordinates></LinearRing>"
-    + "</outerBoundaryIs></Polygon>"
-}
-
-// Returns the coordinates of each area's outer ring.
-fn copied_areas() -> List<Text> {
-  kml_reader.read(contents("copy.kml")).places
-    .filter_map(place => if place.shapes is [:polygon(area)] {
-      shapes.format_coordinates(area.outer)
-    } else {
-      none
-    })
-}
 
 test "a margin takes an area over a grid line, and a public place in it is copied" with scenarios {
   with_tool(() => {
@@ -610,14 +600,12 @@ test "a margin that's wrong, repeated or for a new sheet writes nothing" with sc
     ("{share} --margin 500 --margin 100", "--margin was given twice"),
     ("{share} --margin=0 --margin 0", "--margin was given twice"),
     ("{share_with_sheet} --margin 5 --margin 5", "--margin was given twice"),
-    ("{start} --margin 100", "--new-sheet can't be used with --margin"),
-    ("{start} --margin 0", "--new-sheet can't be used with --margin"),
+    ("{new_sheet} --margin 100", "--new-sheet can't be used with --margin"),
+    ("{new_sheet} --margin 0", "--new-sheet can't be used with --margin"),
   )
   with_tool(() => {
     write_file("map.kml", trail_map())
-    expect run_command(arguments)
-      == CommandResult { exit_code: 2, stderr: "heritage-map: {problem} (see --help)\n" }
-    expect ["sheet.csv", "copy.kml", "review.txt"].all(name => read_file(name) is none)
+    expect_wrong_option(arguments, problem)
   })
 }
 

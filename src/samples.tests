@@ -1,6 +1,9 @@
 // Builds small KML maps for the tests.
+import ./shapes { Position }
 
 pub fn kml(body: Str) -> Text { "<kml xmlns=\"http://www.opengis.net/kml/2.2\">{body}</kml>" }
+
+pub fn document(body: Str) -> Text { kml("<Document><name>Map</name>{body}</Document>") }
 
 // An empty level leaves the field out.
 pub fn sharing_field(level: Str) -> Text {
@@ -19,7 +22,25 @@ pub fn placemark(name: Str, level: Str, body: Str = "") -> Text {
 
 pub fn point(coordinates: Str) -> Text { "<Point><coordinates>{coordinates}</coordinates></Point>" }
 
+pub fn polygon(ring: Str) -> Text {
+  "<Polygon><outerBoundaryIs><LinearRing><coordinates>{ring}</coordinates></LinearRing>"
+    + "</outerBoundaryIs></Polygon>"
+}
+
 pub fn description(html: Str) -> Text { "<description><![CDATA[{html}]]></description>" }
+
+// These two are far apart, so that only a text can give the site away.
+pub fn site(name: Str, level: Str, more: Str = "") -> Text {
+  placemark(name, level, more + point("-120.511,46.253"))
+}
+
+pub fn public_place(name: Str, told: Str) -> Text {
+  placemark(name, "public", description(told) + point("-120.3,46.37"))
+}
+
+pub fn positions(text: Str) -> List<Position> {
+  shapes.parse_coordinates(text) else panic("the test's coordinates are valid")
+}
 
 // Ways to write a character in a link.
 pub type Escape = plain | once | twice | twice_over | entity
