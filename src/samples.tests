@@ -38,6 +38,23 @@ pub fn public_place(name: Str, told: Str) -> Text {
   placemark(name, "public", description(told) + point("-120.3,46.37"))
 }
 
+pub fn office_map() -> Text {
+  kml(
+    placemark("Museum", "public", point("-120.3,46.37"))
+      + placemark("Eagle Rock", "restricted", point("-120.511,46.253"))
+  )
+}
+
+// A map as Google Earth saves it, with no data fields.
+pub fn drawn_map() -> Text {
+  visitors = placemark("Overlook", "", description("Near Eagle Rock") + point("-120.45,46.21"))
+    + placemark("Museum, main hall", "", description("Open weekdays") + point("-120.43,46.23"))
+  sites = placemark("Site 4", "", point("-120.511,46.253"))
+    + placemark("Untitled Placemark", "", point("-120.611,46.353"))
+    + placemark("Untitled Placemark", "", point("-120.711,46.453"))
+  document(folder("Visitors", "", visitors) + folder("Sites", "", sites))
+}
+
 pub fn positions(text: Str) -> List<Position> {
   shapes.parse_coordinates(text) else panic("the test's coordinates are valid")
 }
