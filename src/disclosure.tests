@@ -2,27 +2,28 @@ import ./heritage_map
 import ./kml_reader
 import ./samples { Escape, Frames, description, framed, kml, placemark, point, sharing_field }
 
-fn shared_text(name: Str, html: Str) -> List<(Text, Text)> {
+// Returns the name and the description of each place in the map's copy.
+fn copied_text(body: Str) -> List<(Text, Text)> {
+  disclose(kml_reader.read(kml(body))).places.map(place => (place.name, place.description))
+}
+
+// The same, for a map with a withheld place named `secret`, and a public one.
+fn copied_beside(secret: Str, name: Str, html: Str) -> List<(Text, Text)> {
   public = placemark(name, "public", description(html) + point("1,2"))
-  map = kml_reader.read(kml(public + placemark("Eagle Rock", "withheld", point("3,4"))))
-  disclose(map).places.map(place => (place.name, place.description))
+  copied_text(public + placemark(secret, "withheld", point("3,4")))
 }
 
 test "a public description that names a protected place is left out" {
   html =
     each("Just north of Eagle Rock.", "Eagle <b>Ro</b>ck", "&#69;agle&nbsp;Rock", "Eagle<br>Rock")
-  expect shared_text("Overlook", html) == [("Overlook", "")]
+  expect copied_beside("Eagle Rock", "Overlook", html) == [("Overlook", "")]
 }
 
 test "so is a public name, while other text stays" {
-  expect shared_text("Eagle Rock trail", "Open in summer") == [("", "Open in summer")]
-  expect shared_text("Eagle Creek", "A rock garden") == [("Eagle Creek", "A rock garden")]
-}
-
-fn copied_text(secret: Str, name: Str, html: Str) -> List<Text> {
-  public = placemark(name, "public", description(html) + point("1,2"))
-  map = kml_reader.read(kml(public + placemark(secret, "withheld")))
-  disclose(map).places.map(place => place.name + place.description)
+  expect copied_beside("Eagle Rock", "Eagle Rock trail", "Open in summer")
+    == [("", "Open in summer")]
+  expect copied_beside("Eagle Rock", "Eagle Creek", "A rock garden")
+    == [("Eagle Creek", "A rock garden")]
 }
 
 test "a protected name is left out though it's written with tags or escapes" {
@@ -33,7 +34,7 @@ test "a protected name is left out though it's written with tags or escapes" {
     ("Eagle Rock", "", "See https://example.org/sites/Eagle%20Rock.pdf"),
     ("Eagle Rock", "", "Near Eagle&amp;nbsp;Rock"),
   )
-  expect copied_text(secret, name, html) == [""]
+  expect copied_beside(secret, name, html) == [("", "")]
 }
 
 test "a protected name is left out where only markup parts it from its neighbors" {
@@ -45,22 +46,17 @@ test "a protected name is left out where only markup parts it from its neighbors
     ("45KI123", "", "See 45KI123¹"),
     ("Eagle Rock", "EAGLE ROCK™", ""),
   )
-  expect copied_text(secret, name, html) == [""]
+  expect copied_beside(secret, name, html) == [("", "")]
 }
 
 // The claims take a text's words as given. So this spells each character of a name in any way that
 // a viewer or a browser would show as that character.
-type Encoding = plain | bold | numbered | percent
+data Encoding { escape: Escape, is_bold: Bool }
 type Character = u8 where it is 'A'..='Z' | 'a'..='z' | '0'..='9' | ' '
 type Encoded = List<(Character, Encoding, Encoding)>
 
 fn Encoding.of(self, c: Char) -> Text {
-  match self {
-    :plain => "{c}"
-    :bold => "<b>{c}</b>"
-    :numbered => "&#{Int(c)};"
-    :percent => "{c}".bytes.map(byte => "%{Int(byte).hex(2)}").join("")
-  }
+  if @is_bold { "<b>{@escape.of(c)}</b>" } else { @escape.of(c) }
 }
 
 fn element(field: heritage_map.Field, text: Str) -> Text {
@@ -77,8 +73,7 @@ test "no encoding of a protected text is copied, however the protected one is en
   written = first.1.of('É') + rest.map(((c, _, encoding)) => encoding.of(Char(c))).join("")
   public = element(public_field, "Past {written} and on") + sharing_field("public") + point("1,2")
   body = "<Placemark>{element(protected_field, secret)}</Placemark><Placemark>{public}</Placemark>"
-  expect disclose(kml_reader.read(kml(body))).places.map(place => place.name + place.description)
-    == [""]
+  expect copied_text(body) == [("", "")]
 }
 
 test "no protected name is copied in a link, however it's escaped and whatever is around it" (
@@ -90,8 +85,8 @@ test "no protected name is copied in a link, however it's escaped and whatever i
   link = framed(first.of('É') + rest.map(((c, escape)) => escape.of(Char(c))).join(""), frames)
   escaped = link.replace("&", "&amp;").replace("<", "&lt;").replace(">", "&gt;")
   (name, html) = each((escaped, ""), ("", escaped))
-  expect copied_text(secret, name, html) == [""]
-  expect copied_text("Other {secret}", name, html) != [""]
+  expect copied_beside(secret, name, html) == [("", "")]
+  expect copied_beside("Other {secret}", name, html) != [("", "")]
 }
 
 test "words that only some viewers show are searched for, and searched in a name" {
@@ -100,12 +95,11 @@ test "words that only some viewers show are searched for, and searched in a name
     `<div hidden="until-found">Eagle <b>Ro</b>ck</div>`,
     "<div hidden><p>Note</div>Eagle <b>Ro</b>ck",
   )
-  expect copied_text("Eagle Rock", "<![CDATA[{html}]]>", "") == [""]
+  expect copied_beside("Eagle Rock", "<![CDATA[{html}]]>", "") == [("", "")]
 
   protected = each("<name><![CDATA[{html}]]></name>", description(html))
   public = placemark("", "public", description("Near Eagle Rock") + point("1,2"))
-  map = kml_reader.read(kml("<Placemark>{protected}</Placemark>{public}"))
-  expect disclose(map).places.map(place => place.description) == [""]
+  expect copied_text("<Placemark>{protected}</Placemark>{public}") == [("", "")]
 }
 
 // A style sheet can set any element apart, so only bold and the like are known to leave no gap.
@@ -125,19 +119,17 @@ test "no element that's set apart runs a protected name into the words around it
   (open, close) = ("<{tag}{attributes}>", "</{tag}>")
   html = each("by{open}site 12{close}3", "{open}by{close}site 12{open}3{close}")
   copied = if is_in_name {
-    copied_text("Site 12", each(html, "<![CDATA[{html}]]>"), "")
+    copied_beside("Site 12", each(html, "<![CDATA[{html}]]>"), "")
   } else {
-    copied_text("Site 12", "", html)
+    copied_beside("Site 12", "", html)
   }
 
-  expect copied == [""]
+  expect copied == [("", "")]
 }
 
 type Letter = u8 where 'a' <= it <= 'z'
 
 test "a public place shares only its first name and description, and the others aren't secret" {
   more = description("Open daily") + "<name>Open</name>" + description("Museum") + point("1,2")
-  map = kml_reader.read(kml(placemark("Museum", "public", more)))
-  expect disclose(map).places.map(place => (place.name, place.description))
-    == [("Museum", "Open daily")]
+  expect copied_text(placemark("Museum", "public", more)) == [("Museum", "Open daily")]
 }

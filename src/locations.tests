@@ -143,7 +143,7 @@ test "a position is found in a link, however it's escaped and whatever is around
   expect positions_in(framed(link, frames)).has(at)
 }
 
-test "an angle's parts are one number, and other marked numbers are as they were" {
+test "an angle's parts are one number, and marks that make no angle are ignored" {
   (text, expected) = each(
     (`46°15'10.8"`, ["46.253"]),
     ("46°15' 120°30'", ["46.25", "120.5"]),

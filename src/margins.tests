@@ -34,7 +34,7 @@ test "a margin goes around a pole" {
   expect spans(-4500, 7, 7, 1) == [(-4500, -9000, 8999), (-4499, -9000, 8999)]
 }
 
-// The rest check against the ticket's sphere. A spot is a longitude and a latitude, in degrees.
+// The rest measure on a sphere of radius 6,371 km. A spot is a longitude and a latitude in degrees.
 type Spot = (F64, F64)
 
 fn distance(a: Spot, b: Spot) -> F64 {
