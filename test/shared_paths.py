@@ -1,8 +1,8 @@
 #!/usr/bin/env python3
 """Checks that things which share a path cost about what they do when each has its own name."""
-import os
 import resource
-import subprocess
+
+from helpers import share, write_map
 
 
 def place(name, number, fields=""):
@@ -20,14 +20,12 @@ def folder(name, _number):
 
 def seconds_for(features, rows):
     """Returns the processor's time, which other work on the machine hardly changes."""
-    with open("map.kml", "w") as out:
-        out.write(f"<kml><Document><name>Map</name>{''.join(features)}</Document></kml>")
+    write_map("map.kml", features)
     with open("sheet.csv", "w") as out:
         out.write("place,sharing,other names\n" + "\n".join(rows))
 
-    arguments = ["map.kml", "--copy", "copy.kml", "--review", "review.txt", "--sheet", "sheet.csv"]
     before = resource.getrusage(resource.RUSAGE_CHILDREN)
-    subprocess.run([os.environ["PROGRAM"], *arguments], check=True, stdout=subprocess.DEVNULL)
+    share("map.kml", "--sheet", "sheet.csv", exit_code=0)
     after = resource.getrusage(resource.RUSAGE_CHILDREN)
     return after.ru_utime + after.ru_stime - before.ru_utime - before.ru_stime
 
