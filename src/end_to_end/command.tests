@@ -37,7 +37,7 @@ fn output_files() -> List<List<u8>?> {
 }
 
 // The run ends with this code and message, and every output is as it was, or is still absent.
-fn expect_stop(arguments: Str, exit_code: u8, message: Str) {
+pub fn expect_stop(arguments: Str, exit_code: u8, message: Str) {
   before = output_files()
   expect run_command(arguments) == CommandResult { exit_code, stderr: "heritage-map: {message}\n" }
   expect output_files() == before

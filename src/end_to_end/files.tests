@@ -2,19 +2,21 @@
 import server/scenarios { CommandResult, check_all_or_nothing, read_file, run_command, write_file }
 import ../main { with_tool }
 import ../samples { office_map }
-import ./command { contents, heading, new_sheet, share }
+import ./command { contents, expect_stop, heading, new_sheet, share }
 
-test "a missing map is reported" with scenarios {
+test "a missing map is reported, before any fault in the sheet's name" with scenarios {
+  arguments = "x --copy copy.kml --review review.txt{each("", " --sheet y", " --sheet copy.kml")}"
   with_tool(() => {
-    expect run_command("x --copy copy.kml --review review.txt")
-      == CommandResult { exit_code: 2, stderr: "heritage-map: \"x\": no such file or folder\n" }
+    write_file("copy.kml", "last year's")
+    expect_stop(arguments, 2, `"x": no such file or folder`)
   })
 }
 
 test "the office's map is never overwritten" with scenarios {
   with_tool(() => {
     outputs = each("--copy ./map.kml --review review.txt", "--copy copy.kml --review ./map.kml")
-    expect run_command("map.kml {outputs}").exit_code == 2
+    problem = "the map, the copy and the review must be three different files"
+    expect_stop("map.kml {outputs}", 2, problem)
     expect contents("map.kml") == office_map()
   })
 }

@@ -1,7 +1,7 @@
 // Words that a description's HTML hides.
 import server/scenarios { CommandResult, run_command, write_file }
 import ../main { with_tool }
-import ../samples { document, public_place, site }
+import ../samples { description, document, public_place, site }
 import ./command { copied_descriptions, expect_review, share }
 
 test "hidden words aren't copied, even after a tag that's out of order" with scenarios {
@@ -29,5 +29,20 @@ test "words after a hidden element are searched, unless a tag in it is left open
   with_tool(() => {
     expect_review(places, "2 public, 0 restricted, 1 withheld. 1 item to review.")
     expect copied_descriptions() == ["", "Open daily"]
+  })
+}
+
+test "a protected description includes the words that any viewer shows" with scenarios {
+  places = [
+    site("Site 4", "withheld", description(`Old <span hidden="until-found">fasting</span> ground`)),
+    site("Site 5", "withheld", description(`Cold <span style="display:none">north</span> well`)),
+    public_place("Overlook", "By the old ground"),
+    public_place("Kiosk", "By the old fasting ground"),
+    public_place("Bench", "By the cold well"),
+    public_place("Museum", `By the cold north well<script>show("Site 4")</script>`),
+  ]
+  with_tool(() => {
+    expect_review(places, "4 public, 0 restricted, 2 withheld. 3 items to review.")
+    expect copied_descriptions() == ["", "", "", "By the cold north well"]
   })
 }

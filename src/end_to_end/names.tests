@@ -85,6 +85,29 @@ test "zeros also match as they're written, and count toward a piece's six" with 
   })
 }
 
+test "of names that differ only in padding, the review gives the one that's written"
+    with scenarios {
+  places = [
+    site("Site 01", "withheld"),
+    site("Site 1", "withheld"),
+    public_place("Overlook", "See Site 1"),
+    public_place("Kiosk", "See Site 01"),
+  ]
+  with_tool(() => {
+    expect_review(places, "2 public, 0 restricted, 2 withheld. 2 items to review.")
+    expect contents("review.txt").ends_with("""
+      - The description of Overlook
+          > See Site 1
+          has the name of Site 1
+      - The description of Kiosk
+          > See Site 01
+          has the name of Site 01
+          has the name of Site 1
+
+      """)
+  })
+}
+
 test "a name in a pasted link is left out, and a real link keeps its words" with scenarios {
   places = [
     site("Eagle Rock", "withheld"),

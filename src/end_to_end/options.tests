@@ -1,7 +1,8 @@
 // Command lines that are refused, and repeats that aren't.
-import server/scenarios { read_file, run_command }
+import server/scenarios { CommandResult, read_file, run_command, write_file }
 import ../main { with_tool }
-import ./command { expect_wrong_option, new_sheet, share, share_with_sheet }
+import ../samples { office_map }
+import ./command { expect_wrong_option, heading, new_sheet, share, share_with_sheet }
 
 test "a run makes either a new sheet, or a copy and its review" with scenarios {
   mixed = "--new-sheet can't be used with --copy, --review or --sheet"
@@ -34,9 +35,31 @@ test "a margin that's wrong, repeated or for a new sheet writes nothing" with sc
   with_tool(() => expect_wrong_option(arguments, problem))
 }
 
-test "with a margin, the last of two copies is the one that's written" with scenarios {
+test "without a sheet, the last of two copies is the one that's written" with scenarios {
+  margin = each("", " --margin 0", " --margin 100")
   with_tool(() => {
-    expect run_command("--copy first.kml {share} --margin {each(0, 100)}").exit_code == 0
+    stdout = "Places: 1 public, 1 restricted, 0 withheld. Nothing to review.\n"
+    expect run_command("--copy first.kml {share}{margin}") == CommandResult { stdout }
     expect read_file("first.kml") is none and read_file("copy.kml") is not none
+  })
+}
+
+test "with a sheet, the first repeat is refused, unless the margin is repeated too" with scenarios {
+  (more, option) = each(
+    ("--copy first.kml", "--copy"),
+    ("--review=first.txt --copy first.kml", "--review"),
+    ("--copy first.kml --margin 1 --margin 2", "--margin"),
+  )
+  with_tool(() => {
+    write_file("sheet.csv", heading)
+    expect_wrong_option("{share_with_sheet} {more}", "{option} was given twice")
+    expect read_file("first.kml") is none and read_file("first.txt") is none
+  })
+}
+
+test "a map that's named like an option isn't a repeat" with scenarios {
+  with_tool(() => {
+    write_file("--margin", office_map())
+    expect run_command("--copy copy.kml --review review.txt --margin 1 -- --margin").exit_code == 0
   })
 }

@@ -17,6 +17,10 @@ test "each kind of refusal says what to mend, and writes nothing" with scenarios
     ("<kml>", "the XML can't be read: no element found: line 1, column 5"),
     ("<gpx/>", "this isn't a KML map"),
     (
+      document(folder("Graves", "witheld", placemark("Marker", "public", point("1,2")))),
+      `"Map / Graves" has the sharing level "witheld"; use public, restricted or withheld`,
+    ),
+    (
       kml(placemark("a", "", point("1"))),
       `"a" has coordinates that aren't a longitude and a latitude`,
     ),

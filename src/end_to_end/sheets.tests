@@ -109,3 +109,20 @@ test "the review points once to a path that places share, for any of its rows" w
     expect contents("review.txt").ends_with("> See 45KI2\n    has the name of Map / Site\n")
   })
 }
+
+test "other names are secret if anything with their path is protected, and not otherwise"
+    with scenarios {
+  body = public_place("Spring", "")
+    + site("Spring", "withheld")
+    + public_place("Overlook", "Above Heron Pool")
+    + placemark("Museum", "", description("The Longhouse") + point("-100.3,40.1"))
+  with_tool(() => {
+    write_file("map.kml", document(body))
+    write_file("sheet.csv", "{heading}Map / Spring,,Heron Pool\nMap / Museum,public,Longhouse\n")
+    stdout = "Places: 3 public, 0 restricted, 1 withheld. 2 items to review.\n"
+    expect run_command(share_with_sheet) == CommandResult { exit_code: 3, stdout }
+    expect not contents("copy.kml").contains("Spring")
+    expect copied_descriptions() == ["", "", "The Longhouse"]
+    expect contents("review.txt").count("has the name of Map / Spring\n") == 2
+  })
+}
