@@ -4,7 +4,7 @@
 // restricted point is.
 import ./angles
 import ./heritage_map { Place }
-import ./plain_text
+import ./readings
 import ./shapes { Latitude, Longitude, Position, units_per_degree }
 
 // About 30 m, which allows for coordinates that were cut to whole seconds.
@@ -141,7 +141,7 @@ const max_numbers_between = 10
 // Returns each position that two nearby numbers might mean.
 pub fn positions_in(text: Str) -> List<Position> {
   var positions = List<Position>()
-  for reading in plain_text.readings(text) {
+  for reading in readings.of(text) {
     numbers = angles.written_in(reading)
     for i, angle in numbers {
       for earlier in numbers[..i].last_items(max_numbers_between + 1) {

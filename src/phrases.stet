@@ -6,7 +6,7 @@
 part proofs/phrases
 
 import unicode
-import ./plain_text
+import ./readings
 
 // `is_unpadded` marks letters and digits that have had zeros dropped from them.
 type Spelling { letters: List<u8>, is_unpadded: Bool }
@@ -239,7 +239,7 @@ fn Spelling.of(all_words: [Text], is_unpadded: Bool) -> Spelling {
 }
 
 fn written_wordings(text: Str) -> List<List<Text>> {
-  plain_text.readings(text).map(reading => words(reading))
+  readings.of(text).map(reading => words(reading))
 }
 
 // Leaves out the wordings that have no padding.

@@ -1,14 +1,14 @@
 // Cuts a protected name, such as "Eagle Rock (45KI123)", into the pieces that people use by
 // themselves.
 import unicode
-import ./plain_text
+import ./readings
 
 // A shorter piece, such as "north", would take out much harmless text.
 const min_letters = 6
 
 // Returns the pieces that are long enough to search for, from each reading of the name.
 pub fn of(name: Str) -> List<Text> {
-  plain_text.readings(name)
+  readings.of(name)
     .flat_map(reading => cut(reading))
     .filter(piece => letter_count(piece) >= min_letters)
 }
@@ -25,7 +25,7 @@ fn cut(reading: Str) -> List<Text> {
   with_commas = unicode.words(reading).map(word => if word is "-" | "–" | "—" { "," } else { word })
   joined = with_commas.join(" ")
   parts = unicode.split_where(joined, c => c is '(' | ')' | '[' | ']' | ',' | ':')
-  if parts.size == 1 { [] } else { parts.map(part => plain_text.with_one_reading(part)) }
+  if parts.size == 1 { [] } else { parts.map(part => readings.with_one_reading(part)) }
 }
 
 // NFKC spells out a ligature, and an accent that it can't join to a letter isn't one itself.

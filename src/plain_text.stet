@@ -1,6 +1,5 @@
 // A KML description is HTML, whose links, pictures and comments can point at protected places. So
 // only its words are ever kept.
-import codec
 import html
 import unicode
 import html/appearance
@@ -99,39 +98,3 @@ table holds_code(tag: Str) -> Bool {
 }
 
 pub fn one_line(text: Str) -> Text { unicode.words(text).join(" ") }
-
-// Plain text may still have tags in it, or escapes such as &#39; and %20, and people read through
-// those. But it may only look that way, as "<north side>" and "100%Eagle" do, so the text is also
-// searched with its tags left in, and with its escapes left as they are.
-pub fn readings(text: Str) -> List<Text> {
-  if not text.has('<') and not text.has('&') and not text.has('%') { return [text] }
-
-  var found: List<Text> = [text]
-  for form in html_readings(text) + [html.unescape(text), text] {
-    // A mail scanner escapes a link again, to put it inside its own.
-    once = without_percent_escapes(form)
-    for reading in [once, without_percent_escapes(once), form] { found.push_unique(reading) }
-  }
-
-  found
-}
-
-// Returns the same words, with nothing that `readings` would take for a tag or an escape.
-pub fn with_one_reading(text: Str) -> Text {
-  unicode.split_where(text, c => c is '<' | '&' | '%').join(" ")
-}
-
-// Unlike `percent_decode`, this allows for a % that doesn't begin an escape.
-fn without_percent_escapes(text: Str) -> Text {
-  parts = text.split('%').list()
-  var bytes = copy parts[0].bytes
-  for part in parts[1..] {
-    if part.size >= 2 and codec.from_hex(part.bytes[..2]) is some(escaped) {
-      bytes += escaped + part.bytes[2..]
-    } else {
-      bytes.extend("%{part}")
-    }
-  }
-
-  bytes.utf8_lossy()
-}
