@@ -19,10 +19,12 @@ pub data Label {
   name: Text = "",
   description: Text = "",
 
-  // KML allows only one of each, so any more are never shared, and nor is a description with the
-  // words that only some viewers show. But they're just as secret.
+  // KML allows only one of each, so any more are never shared. But they're just as secret.
   other_names: List<Text> = [],
   other_descriptions: List<Text> = [],
+
+  // So is a description as some viewers show it, with words that others hide.
+  with_hidden_words: List<Text> = [],
 }
 
 pub type Field = name | description
@@ -39,7 +41,8 @@ pub fn Label.text(self, field: Field) -> Str {
 pub spec fn Label.has_text(self, field: Field, text: Str) -> Bool {
   match field {
     :name => @name == text or @other_names.has(text)
-    :description => @description == text or @other_descriptions.has(text)
+    :description =>
+      @description == text or @other_descriptions.has(text) or @with_hidden_words.has(text)
   }
 }
 
@@ -48,7 +51,7 @@ pub fn Label.texts(self, field: Field) -> List<Text> {
 
   match field {
     :name => [@name] + @other_names
-    :description => [@description] + @other_descriptions
+    :description => [@description] + @other_descriptions + @with_hidden_words
   }
 }
 
@@ -133,6 +136,7 @@ spec fn is_named_from(label: Label, own: Label, names: [Text]) -> Bool {
     and label.name == own.name
     and label.description == own.description
     and label.other_descriptions == own.other_descriptions
+    and label.with_hidden_words == own.with_hidden_words
     and (label.other_names == own.other_names or label.other_names == own.other_names + names)
 }
 

@@ -5,7 +5,7 @@ import ./element_tree { Element, ElementTree }
 import ./geometry
 import ./heritage_map { Folder, HeritageMap, Label, Place }
 import ./kml_shapes { kml_tag }
-import ./plain_text { Prose }
+import ./plain_text { Prose, Words }
 import ./sharing { Level }
 import ./sheet { BadRow, Sheet }
 
@@ -168,11 +168,15 @@ fn read_place(
 }
 
 fn read_label(element: Element, parent_path: Str) -> Label {
-  var names = List<Text>(), descriptions = List<Text>()
+  var names = List<Text>(), descriptions = List<Text>(), with_hidden_words = List<Text>()
   for child in element.children {
     match kml_tag(child) {
       "name" => names.push(plain_text.one_line(inner_text(child)))
-      "description" => descriptions += plain_text.html_readings(inner_html(child))
+      "description" => {
+        Words { shown, with_hidden } = plain_text.from_html(inner_html(child))
+        descriptions.push(shown)
+        if take with_hidden is some(more) { with_hidden_words.push(more) }
+      }
       else => {}
     }
   }
@@ -181,7 +185,14 @@ fn read_label(element: Element, parent_path: Str) -> Label {
   description = if descriptions.is_empty() { "" } else { descriptions.remove(0) }
   shown = if name.is_empty() { "(no name)" } else { name }
   path = if parent_path.is_empty() { shown } else { "{parent_path} / {shown}" }
-  Label { path, name, description, other_names: names, other_descriptions: descriptions }
+  Label {
+    path,
+    name,
+    description,
+    other_names: names,
+    other_descriptions: descriptions,
+    with_hidden_words,
+  }
 }
 
 // All the text, at any depth, since the search would miss a name that was only partly read.

@@ -5,28 +5,30 @@ import unicode
 import html/appearance
 import ./hiding
 
-// Returns the words that every reader sees, which are the only ones to copy. If some readers see
-// more, a second text has those too, since a name in them is still worth searching for.
-pub fn html_readings(source: Str) -> List<Text> {
-  tokens = html.tokens(source)
-  hidden = hiding.hidden_texts(tokens)
-  var found: List<Text> = [words_in(tokens, except: hidden)]
-  if not hidden.is_empty() { found.push_unique(words_in(tokens, except: Set())) }
-  found
+pub data Words {
+  shown: Text,         // what everyone sees, which is all that may be copied
+  with_hidden: Text?,  // what some viewers show, if that's more, which is only for the search
 }
 
-// Returns the words that a reader may see, with a line for each line, paragraph or table cell.
-fn words_in(tokens: [html.Token], except: Set<Size>) -> Text {
-  // Text is skipped while any of the elements in `unseen` is open. They all have the same tag.
-  var prose = Prose(), unseen = List<Text>()
+pub fn from_html(source: Str) -> Words {
+  tokens = html.tokens(source)
+  audiences = hiding.audiences(tokens)
+  shown = words_in(tokens, at => audiences[at] == :everyone)
+  if not audiences.has(:some_viewers) { return Words { shown, with_hidden: none } }
+
+  more = words_in(tokens, at => audiences[at] != :nobody)
+  Words { with_hidden: if more != shown { more } else { none }, shown }
+}
+
+// Returns the words of the texts that are kept, with a line for each line, paragraph or table cell.
+fn words_in(tokens: [html.Token], is_kept: fn(Size) -> Bool) -> Text {
+  var prose = Prose()
 
   // An end tag has no attributes, so it ends a word if any start tag of its name has.
   var apart = Set<Text>()
   for at, token in tokens {
     match token {
       :start(tag) => {
-        is_skipped = if unseen.last() is some(name) { name == tag.name } else { is_unseen(tag) }
-        if is_skipped { unseen.push(tag.name) }
         if appearance.separates_words(tag.name) { prose.add("\n") }
         if may_stand_apart(tag.name, tag.attributes) {
           apart.add(tag.name)
@@ -34,11 +36,10 @@ fn words_in(tokens: [html.Token], except: Set<Size>) -> Text {
         }
       }
       :end(name) => {
-        if unseen.last() == name { _ = unseen.pop() }
         if appearance.separates_words(name) { prose.add("\n") }
         if apart.has(name) { prose.end_word() }
       }
-      :text(words) => if unseen.is_empty() and not except.has(at) { prose.add(words) }
+      :text(words) => if is_kept(at) { prose.add(words) }
       :comment(_) => {}
     }
   }
@@ -81,20 +82,6 @@ fn would_join(before: Str, after: Str) -> Bool {
 
 fn is_letter_or_accent(c: Char) -> Bool {
   unicode.is_letter(c) or unicode.category(c) is :nonspacing_mark | :spacing_mark | :enclosing_mark
-}
-
-// No viewer shows what's in such an element.
-fn is_unseen(tag: html.Tag) -> Bool {
-  if html.is_void(tag.name) { return false }
-  style = appearance.read_style(tag.get("style") else "", tag.get("hidden"))
-  holds_code(tag.name) or style.is_displayed == false or style.is_invisible
-}
-
-// The tokenizer passes on all that's in these elements as text, with any markup still in it.
-table holds_code(tag: Str) -> Bool {
-  "script" or "style" or "iframe" or "noscript" or "noembed" or "noframes" => true
-  "title" or "textarea" or "xmp" or "plaintext" => true
-  else => false
 }
 
 pub fn one_line(text: Str) -> Text { unicode.words(text).join(" ") }

@@ -1,19 +1,19 @@
-fn from_html(source: Str) -> Text { html_readings(source)[0] }
+fn shown(source: Str) -> Text { from_html(source).shown }
 
 test "words are kept, and markup is dropped" {
-  expect from_html("Open <b>daily</b>,  9&nbsp;to 5 &amp; later") == "Open daily, 9 to 5 & later"
-  expect from_html("depth <5 cm, a < b") == "depth <5 cm, a < b"
+  expect shown("Open <b>daily</b>,  9&nbsp;to 5 &amp; later") == "Open daily, 9 to 5 & later"
+  expect shown("depth <5 cm, a < b") == "depth <5 cm, a < b"
 }
 
 test "lines, paragraphs and cells stay apart" {
-  expect from_html("one\n\n two<br>three<p>four</p>") == "one\ntwo\nthree\nfour"
-  expect from_html("<table><tr><td>Owner</td><td>Tribe</td></tr></table>") == "Owner\nTribe"
+  expect shown("one\n\n two<br>three<p>four</p>") == "one\ntwo\nthree\nfour"
+  expect shown("<table><tr><td>Owner</td><td>Tribe</td></tr></table>") == "Owner\nTribe"
 }
 
 test "a space is only added where an element might part two letters or two digits" {
-  expect from_html(`<a href="x">Hours</a><span>daily</span>, 9<sup>1</sup>`) == "Hours daily, 9 1"
-  expect from_html(`<font color="red">O</font>pen<b>s</b> the 19<sup>th</sup>`) == "Opens the 19th"
-  expect from_html("Tse\u{301}<span>tah</span>") == "Tse\u{301} tah"
+  expect shown(`<a href="x">Hours</a><span>daily</span>, 9<sup>1</sup>`) == "Hours daily, 9 1"
+  expect shown(`<font color="red">O</font>pen<b>s</b> the 19<sup>th</sup>`) == "Opens the 19th"
+  expect shown("Tse\u{301}<span>tah</span>") == "Tse\u{301} tah"
 }
 
 test "links, pictures, comments and code leave nothing behind" {
@@ -25,7 +25,7 @@ test "links, pictures, comments and code leave nothing behind" {
     `<style>.burial { color: red }</style>`,
     `<iframe src="burial.html"><a href="burial.html"></a></iframe>`,
   )
-  expect from_html("Museum{hidden}") == "Museum"
+  expect shown("Museum{hidden}") == "Museum"
 }
 
 test "words that an element hides stay hidden" {
@@ -35,12 +35,26 @@ test "words that an element hides stay hidden" {
     "<p hidden>burial</p>",
     "<img hidden>",
   )
-  expect from_html("Museum<br>{hidden}Open daily") == "Museum\nOpen daily"
+  expect shown("Museum<br>{hidden}Open daily") == "Museum\nOpen daily"
 }
 
 test "a self-closed tag is left open, and only a hidden element drops all that follows" {
-  expect from_html("Museum<div hidden><span/></div> burial") == "Museum"
-  expect from_html("Museum<noscript><b>scripts</noscript> hours") == "Museum hours"
+  expect shown("Museum<div hidden><span/></div> burial") == "Museum"
+  expect shown("Museum<noscript><b>scripts</noscript> hours") == "Museum hours"
+}
+
+test "words that only some viewers show are kept apart, and those that none shows are gone" {
+  (source, expected) = each(
+    (`a <b hidden="until-found">b</b> c`, Words { shown: "a c", with_hidden: "a b c" }),
+    (
+      `a <b style="visibility:collapse">b <i hidden>c</i></b>`,
+      Words { shown: "a", with_hidden: "a b" },
+    ),
+    ("a <b hidden><i>b</b> c", Words { shown: "a", with_hidden: "a c" }),
+    ("a <b hidden><b>b</b> c</b> d", Words { shown: "a d", with_hidden: none }),
+    ("a <script>b</script> c", Words { shown: "a c", with_hidden: none }),
+  )
+  expect from_html(source) == expected
 }
 
 table Look    | attributes: Str                         | hides: Bool {
@@ -102,7 +116,7 @@ fn expect_words(steps: Steps) {
     if not is_dropped(at + 1, extents) { expected.add(" w{at + 1}") }
   }
 
-  expect (source, one_line(from_html(source))) == (source, expected)
+  expect (source, one_line(shown(source))) == (source, expected)
 }
 
 test "in any order of tags, only what's hidden or follows a tag left open in it is dropped" (

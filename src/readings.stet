@@ -11,8 +11,12 @@ import ./plain_text
 pub fn of(text: Str) -> List<Text> {
   if not text.has('<') and not text.has('&') and not text.has('%') { return [text] }
 
+  words = plain_text.from_html(text)
+  var forms: List<Text> = [words.shown]
+  if words.with_hidden is some(more) { forms.push(more) }
+
   var found: List<Text> = [text]
-  for form in plain_text.html_readings(text) + [html.unescape(text), text] {
+  for form in forms + [html.unescape(text), text] {
     // A mail scanner escapes a link again, to put it inside its own.
     once = without_percent_escapes(form)
     for reading in [once, without_percent_escapes(once), form] { found.push_unique(reading) }

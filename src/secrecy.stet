@@ -74,6 +74,7 @@ spec fn have_same_words(a: Label, b: Label, before: HeritageMap, after: Heritage
     and a.description == b.description
     and a.other_names == b.other_names
     and a.other_descriptions == b.other_descriptions
+    and a.with_hidden_words == b.with_hidden_words
     and before.sheet_names_for(a.path) == after.sheet_names_for(b.path)
 }
 

@@ -17,7 +17,9 @@ spec fn gives_a_text(text: Str, label: Label) -> Bool {
   gives_name(text, label.name)
     or (any name in label.other_names { gives_name(text, name) })
     or gives(text, label.description)
-    or any description in label.other_descriptions { gives(text, description) }
+    or any description in label.other_descriptions + label.with_hidden_words {
+      gives(text, description)
+    }
 }
 
 proof fn by_each_text(text: Str, label: Label) {
