@@ -116,9 +116,7 @@ pub spec fn approved_part(place: Place, map: HeritageMap) -> PublicPlace? {
 }
 
 pub fn public_part(place: Place, secrets: Secrets) -> PublicPlace? {
-  claim every map: HeritageMap {
-    if secrets.are_those_of(map) { identical(result, approved_part(place, map)) }
-  }
+  claim identical(result, approved_part(place, secrets.map))
 
   if place.level() != :public or place.shapes.is_empty() { return none }
   PublicPlace {

@@ -20,8 +20,8 @@ pub data Label {
   description: Text = "",
 
   // KML allows only one of each, so any more are never shared. But they're just as secret.
-  other_names: List<Text> = [],
-  other_descriptions: List<Text> = [],
+  extra_names: List<Text> = [],
+  extra_descriptions: List<Text> = [],
 
   // So is a description as some viewers show it, with words that others hide.
   with_hidden_words: List<Text> = [],
@@ -40,9 +40,9 @@ pub fn Label.text(self, field: Field) -> Str {
 
 pub spec fn Label.has_text(self, field: Field, text: Str) -> Bool {
   match field {
-    :name => @name == text or @other_names.has(text)
+    :name => @name == text or @extra_names.has(text)
     :description =>
-      @description == text or @other_descriptions.has(text) or @with_hidden_words.has(text)
+      @description == text or @extra_descriptions.has(text) or @with_hidden_words.has(text)
   }
 }
 
@@ -50,8 +50,8 @@ pub fn Label.texts(self, field: Field) -> List<Text> {
   claim every text: Text { result.has(text) == @has_text(field, text) }
 
   match field {
-    :name => [@name] + @other_names
-    :description => [@description] + @other_descriptions + @with_hidden_words
+    :name => [@name] + @extra_names
+    :description => [@description] + @extra_descriptions + @with_hidden_words
   }
 }
 
@@ -102,82 +102,20 @@ pub spec fn HeritageMap.sheet_names_for(self, path: Str) -> [Text] {
   @sheet_names.get(path) else []
 }
 
+// The text is the label's own, or is a name that the sheet has for its path.
+pub spec fn HeritageMap.has_text(self, label: Label, field: Field, text: Str) -> Bool {
+  label.has_text(field, text) or (field == :name and @sheet_names_for(label.path).has(text))
+}
+
 pub spec fn HeritageMap.protects(self, label: Label) -> Bool {
   (any place in @places { place.level() != :public and place.label == label })
     or any folder in @folders { folder.is_protected() and folder.label == label }
 }
 
-// The labels are those of the protected places and folders. Each of the sheet's names for one of
-// them is on some label with its path.
-pub spec fn HeritageMap.has_protected_labels(self, labels: [Label]) -> Bool {
-  (every own: Label {
-    if @protects(own) {
-      (any label in labels { is_named_from(label, own, @sheet_names_for(own.path)) })
-        and any label in labels { has_names(label, own.path, @sheet_names_for(own.path)) }
-    }
-  })
-    and every label in labels {
-      any own: Label {
-        @protects(own) and is_named_from(label, own, @sheet_names_for(own.path))
-      }
-    }
-}
-
-// The first label with each path also gets the sheet's names for it.
 pub fn HeritageMap.protected_labels(self) -> List<Label> {
-  claim @has_protected_labels(result)
-
-  @with_sheet_names(@own_labels())
-}
-
-// The label is `own`, either with all of these names added or with none.
-spec fn is_named_from(label: Label, own: Label, names: [Text]) -> Bool {
-  label.path == own.path
-    and label.name == own.name
-    and label.description == own.description
-    and label.other_descriptions == own.other_descriptions
-    and label.with_hidden_words == own.with_hidden_words
-    and (label.other_names == own.other_names or label.other_names == own.other_names + names)
-}
-
-spec fn has_names(label: Label, path: Str, names: [Text]) -> Bool {
-  label.path == path and every name in names { label.other_names.has(name) }
-}
-
-fn HeritageMap.own_labels(self) -> List<Label> {
   claim every label: Label { result.has(label) == @protects(label) }
 
   labels_of_places(@places) + labels_of_folders(@folders)
-}
-
-fn HeritageMap.with_sheet_names(self, take labels: List<Label>) -> List<Label> {
-  claim result.size == (old labels).size
-  claim every at, own in old labels { is_named_from(result[at], own, @sheet_names_for(own.path)) }
-  claim every own in old labels {
-    any label in result { has_names(label, own.path, @sheet_names_for(own.path)) }
-  }
-
-  var named = Set<Text>()
-  for at, edit label in labels {
-    // Each label so far has gained its path's names or nothing, and each named path has a holder.
-    invariant every i in 0..at {
-      is_named_from(labels[i], (old labels)[i], @sheet_names_for((old labels)[i].path))
-    }
-
-    invariant every i in 0..at {
-      not @sheet_names.has(labels[i].path) or named.has(labels[i].path)
-    }
-
-    invariant every path in named {
-      any i in 0..at { has_names(labels[i], path, @sheet_names_for(path)) }
-    }
-
-    if @sheet_names.get(label.path) is some(names) and named.add(label.path) {
-      label.other_names.extend(names)
-    }
-  }
-
-  labels
 }
 
 fn labels_of_places(places: [Place]) -> List<Label> {

@@ -189,8 +189,8 @@ fn read_label(element: Element, parent_path: Str) -> Label {
     path,
     name,
     description,
-    other_names: names,
-    other_descriptions: descriptions,
+    extra_names: names,
+    extra_descriptions: descriptions,
     with_hidden_words,
   }
 }

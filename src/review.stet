@@ -30,9 +30,9 @@ pub fn Review.of(map: HeritageMap, margin: Margin = 0) -> Review {
   claim every place in map.places {
     if place.level() == :public {
       (not gives_secret(place.label.name, map)
-          or is_listed(result.mentions, place.label, :name, map.protected_labels()))
+          or is_listed(result.mentions, place.label, :name, map))
         and (not gives_secret(place.label.description, map)
-          or is_listed(result.mentions, place.label, :description, map.protected_labels()))
+          or is_listed(result.mentions, place.label, :description, map))
     }
   }
 
@@ -94,12 +94,12 @@ pub fn Review.of(map: HeritageMap, margin: Margin = 0) -> Review {
   }
 }
 
-spec fn is_listed(mentions: [Mention], label: Label, field: Field, protected: [Label]) -> Bool {
+spec fn is_listed(mentions: [Mention], label: Label, field: Field, map: HeritageMap) -> Bool {
   any mention in mentions {
     mention.path == label.path
       and mention.field == field
       and mention.text == label.text(field)
-      and is_all_given(mention.secrets, mention.text, protected)
+      and is_all_given(mention.secrets, mention.text, map)
   }
 }
 
@@ -143,7 +143,7 @@ spec fn is_about(found: Giveaway, place: Place, map: HeritageMap) -> Bool {
 }
 
 fn find_giveaways(map: HeritageMap, secrets: Secrets) -> List<Giveaway> {
-  proved require secrets.are_those_of(map)
+  proved require identical(secrets.map, map)
   claim every place in map.places { are_pointed_out(result, place, map) }
   claim every found in result {
     any place in map.places { is_about(found, place, map) }
@@ -159,7 +159,7 @@ fn giveaways_by(
   protected: Locations,
   secrets: Secrets,
 ) -> List<Giveaway> {
-  proved require protected.places == map.places, secrets.are_those_of(map)
+  proved require protected.places == map.places, identical(secrets.map, map)
   claim are_pointed_out(result, place, map)
   claim every found in result { is_about(found, place, map) }
 
@@ -193,14 +193,14 @@ fn is_left_out(place: Place, part: Part, secrets: Secrets) -> Bool {
 fn find_mentions(places: [Place], secrets: Secrets) -> List<Mention> {
   claim every place in places {
     if place.level() == :public {
-      (not secrets.are_in(place.label.name)
-          or is_listed(result, place.label, :name, secrets.labels))
-        and (not secrets.are_in(place.label.description)
-          or is_listed(result, place.label, :description, secrets.labels))
+      (not gives_secret(place.label.name, secrets.map)
+          or is_listed(result, place.label, :name, secrets.map))
+        and (not gives_secret(place.label.description, secrets.map)
+          or is_listed(result, place.label, :description, secrets.map))
     }
   }
 
-  claim every mention in result { secrets.are_in(mention.text) }
+  claim every mention in result { gives_secret(mention.text, secrets.map) }
 
   var mentions = List<Mention>()
   for place in places {

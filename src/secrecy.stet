@@ -2,8 +2,8 @@
 part of kml_writer
 
 import ./grid
-import ./heritage_map { Label }
-import ./secrets { gives_label, gives_secret, gives_words }
+import ./heritage_map { Field, Label }
+import ./secrets { gives_secret, has_phrase, mentions }
 
 spec fn are_in_one_square(a: Position, b: Position) -> Bool {
   is_in_square(b, row_at(a.latitude), column_at(a.longitude))
@@ -43,7 +43,7 @@ pub proof fn moves_never_change_the_file(before: HeritageMap, after: HeritageMap
 
   same_public_places(before.places, after.places)
   prove every text: Text, label: Label {
-    gives_words(text, label, before) == gives_words(text, label, after)
+    mentions(text, label, before) == mentions(text, label, after)
   }
 
   prove every text: Text { gives_secret(text, before) == gives_secret(text, after) }
@@ -63,8 +63,8 @@ pub proof fn moves_never_change_the_file(before: HeritageMap, after: HeritageMap
 spec fn is_unmentioned(label: Label, map: HeritageMap) -> Bool {
   every place in map.places {
     if place.level() == :public {
-      not gives_words(place.label.name, label, map)
-        and not gives_words(place.label.description, label, map)
+      not mentions(place.label.name, label, map)
+        and not mentions(place.label.description, label, map)
     }
   }
 }
@@ -72,8 +72,8 @@ spec fn is_unmentioned(label: Label, map: HeritageMap) -> Bool {
 spec fn have_same_words(a: Label, b: Label, before: HeritageMap, after: HeritageMap) -> Bool {
   a.name == b.name
     and a.description == b.description
-    and a.other_names == b.other_names
-    and a.other_descriptions == b.other_descriptions
+    and a.extra_names == b.extra_names
+    and a.extra_descriptions == b.extra_descriptions
     and a.with_hidden_words == b.with_hidden_words
     and before.sheet_names_for(a.path) == after.sheet_names_for(b.path)
 }
@@ -110,13 +110,15 @@ pub proof fn rewording_never_changes_the_file(
   }
 
   same_public_places(before.places, after.places)
-  prove every text: Text, a: Label, b: Label {
-    if have_same_words(a, b, before, after) { gives_label(text, a) == gives_label(text, b) }
+  prove every a: Label, b: Label, field: Field, phrase: Text {
+    if have_same_words(a, b, before, after) {
+      has_phrase(before, a, field, phrase) == has_phrase(after, b, field, phrase)
+    }
   }
 
   prove every text: Text, a: Label, b: Label {
     if have_same_words(a, b, before, after) {
-      gives_words(text, a, before) == gives_words(text, b, after)
+      mentions(text, a, before) == mentions(text, b, after)
     }
   }
 
@@ -158,6 +160,16 @@ pub proof fn a_withheld_place_never_changes_the_file(
     write(first) == write(second)
   }
 
+  prove every text: Text, label: Label {
+    if before.protects(label) {
+      mentions(text, label, before) == mentions(text, label, after)
+    }
+  }
+
+  prove every label: Label {
+    after.protects(label) == (before.protects(label) or label == after.places[at].label)
+  }
+
   disclosure.nothing_else_is_disclosed(before, after, margin)
 }
 
@@ -166,12 +178,12 @@ proof fn same_secrets(text: Str, a: HeritageMap, b: HeritageMap) {
   require every i, place in a.places {
     place.level() == b.places[i].level()
       and (place.level() == :public
-        or gives_words(text, place.label, a) == gives_words(text, b.places[i].label, b))
+        or mentions(text, place.label, a) == mentions(text, b.places[i].label, b))
   }
 
   require every i, folder in a.folders {
     folder.levels == b.folders[i].levels
-      and gives_words(text, folder.label, a) == gives_words(text, b.folders[i].label, b)
+      and mentions(text, folder.label, a) == mentions(text, b.folders[i].label, b)
   }
 
   claim gives_secret(text, a) == gives_secret(text, b)

@@ -1,6 +1,4 @@
 // The names and descriptions of protected places and folders, which mustn't appear in public text.
-part proofs/secrets
-
 import ./heritage_map { Field, HeritageMap, Label }
 import ./phrases { Finder, are_spelled_alike, gives }
 import ./pieces { is_piece_of }
@@ -8,187 +6,218 @@ import ./pieces { is_piece_of }
 // Which text it is, and where staff can find it.
 pub data Secret { path: Text, field: Field }
 
-// Where a phrase came from, as an index of the labels.
-data Source { label: Size, field: Field }
-
-// Each label has a path, and each of the finder's phrases has a source. `labels` is only for the
-// claims.
-pub type Secrets {
-  paths: List<Text>,
-  sources: List<Source>,
-  finder: Finder,
-  pub readonly labels: ProofOnly<List<Label>>,
-}
-  claim @paths.size == @labels.size and every at, label in @labels { @paths[at] == label.path }
-  claim are_in_step(@labels, @sources, @finder.phrases)
-  claim every label in @labels {
-    every field: Field, phrase: Text {
-      if has_phrase(label, field, phrase) { @finder.phrases.has(phrase) }
-    }
-  }
-
-spec fn are_in_step(labels: [Label], sources: [Source], texts: [Text]) -> Bool {
-  sources.size == texts.size and every at, source in sources {
-    source.label < labels.size and has_phrase(labels[source.label], source.field, texts[at])
-  }
-}
-
 // What's searched for: a whole name or description, or a piece of a name.
-pub spec fn has_phrase(label: Label, field: Field, phrase: Str) -> Bool {
+pub spec fn has_phrase(map: HeritageMap, label: Label, field: Field, phrase: Str) -> Bool {
   opaque
-  label.has_text(field, phrase) or (field == :name and has_piece(label, phrase))
+  map.has_text(label, field, phrase)
+    or (field == :name and any name: Text {
+      map.has_text(label, :name, name) and is_piece_of(name, phrase)
+    })
 }
 
-pub spec fn has_piece(label: Label, piece: Str) -> Bool {
+// The text gives any of one place's or folder's phrases.
+pub spec fn mentions(text: Str, label: Label, map: HeritageMap) -> Bool {
   opaque
-  any name: Text { label.has_text(:name, name) and is_piece_of(name, piece) }
-}
-
-pub spec fn gives_field(text: Str, label: Label, field: Field) -> Bool {
-  any phrase: Text { has_phrase(label, field, phrase) and gives(text, phrase) }
-}
-
-pub spec fn gives_label(text: Str, label: Label) -> Bool {
-  opaque
-  gives_field(text, label, :name) or gives_field(text, label, :description)
-}
-
-spec fn gives_name(text: Str, name: Str) -> Bool {
-  opaque
-  any phrase: Text {
-    (phrase == name or is_piece_of(name, phrase)) and gives(text, phrase)
+  any field: Field, phrase: Text {
+    has_phrase(map, label, field, phrase) and gives(text, phrase)
   }
 }
 
-// The text gives the label's own words, or one of the names that the sheet has for its path.
-pub spec fn gives_words(text: Str, label: Label, map: HeritageMap) -> Bool {
-  opaque
-  gives_label(text, label) or any name: Text {
-    map.sheet_names_for(label.path).has(name) and gives_name(text, name)
-  }
-}
-
-// The text gives a protected place's or folder's name, a piece of that, or its description.
+// The text mentions a protected place or folder.
 pub spec fn gives_secret(text: Str, map: HeritageMap) -> Bool {
   opaque
-  (any place in map.places {
-    place.level() != :public and gives_words(text, place.label, map)
-  })
-    or any folder in map.folders {
-      folder.is_protected() and gives_words(text, folder.label, map)
-    }
+  any label: Label { map.protects(label) and mentions(text, label, map) }
+}
+
+// A protected place or folder with this path has the phrase in this field.
+pub spec fn is_secret_at(map: HeritageMap, path: Str, field: Field, phrase: Str) -> Bool {
+  opaque
+  any label: Label {
+    map.protects(label) and label.path == path and has_phrase(map, label, field, phrase)
+  }
 }
 
 // `found` points staff to a place or a folder that has this phrase, however it's spelled there.
-pub spec fn points_to(found: [Secret], phrase: Str, labels: [Label]) -> Bool {
+pub spec fn points_to(found: [Secret], phrase: Str, map: HeritageMap) -> Bool {
   opaque
   any secret in found {
-    any label in labels {
-      label.path == secret.path and any own: Text {
-        has_phrase(label, secret.field, own) and are_spelled_alike(own, phrase)
-      }
+    any own: Text {
+      is_secret_at(map, secret.path, secret.field, own) and are_spelled_alike(own, phrase)
     }
   }
 }
 
 // `found` has every name and description that the text gives, and nothing else.
-pub spec fn is_all_given(found: [Secret], text: Str, labels: [Label]) -> Bool {
+pub spec fn is_all_given(found: [Secret], text: Str, map: HeritageMap) -> Bool {
   opaque
-  (every label in labels {
-    every field: Field, phrase: Text {
-      if has_phrase(label, field, phrase) and gives(text, phrase) {
-        points_to(found, phrase, labels)
-      }
+  (every path: Text, field: Field, phrase: Text {
+    if is_secret_at(map, path, field, phrase) and gives(text, phrase) {
+      points_to(found, phrase, map)
     }
   })
     and every secret in found {
-      any label in labels {
-        label.path == secret.path and gives_field(text, label, secret.field)
+      any phrase: Text {
+        is_secret_at(map, secret.path, secret.field, phrase) and gives(text, phrase)
       }
     }
 }
 
-fn Secrets.of(labels: [Label]) -> Secrets {
-  claim result.labels == labels
+// Where a phrase came from, as an index of the protected labels.
+data Source { label: Size, field: Field }
+data Phrase { text: Text, source: Source }
 
-  var sources = List<Source>(), texts = List<Text>()
-  for at, label in labels {
-    invariant every done in labels[..at] { has_whole_texts(texts, done) }
-
-    add_phrases(edit sources, edit texts, Source { label: at, field: :name }, label.texts(:name))
-    add_phrases(
-      edit sources,
-      edit texts,
-      Source { label: at, field: :description },
-      label.texts(:description),
-    )
+// Each label has a path, and each of the finder's phrases has a source. `map` is only for the
+// claims.
+pub type Secrets {
+  paths: List<Text>,
+  sources: List<Source>,
+  finder: Finder,
+  pub readonly map: ProofOnly<HeritageMap>,
+}
+  claim @sources.size == @finder.phrases.size and every at, source in @sources {
+    source.label < @paths.size
+      and is_secret_at(@map, @paths[source.label], source.field, @finder.phrases[at])
+  }
+  claim every path: Text, field: Field, phrase: Text {
+    if is_secret_at(@map, path, field, phrase) { @finder.phrases.has(phrase) }
   }
 
-  // The finder reports the first of phrases that are spelled alike, and a whole text matters more.
-  for at, label in labels {
-    invariant every done in labels[..at] {
-      every piece: Text {
-        if has_piece(done, piece) { texts.has(piece) }
-      }
-    }
+// Returns the secrets of all the protected places and folders.
+pub fn Secrets.of_map(map: HeritageMap) -> Secrets {
+  claim identical(result.map, map)
 
-    add_phrases(edit sources, edit texts, Source { label: at, field: :name }, pieces_of(label))
+  labels = map.protected_labels()
+  all = phrases_of(labels, map)
+  texts = all.map(phrase => phrase.text)
+  prove every phrase in all {
+    is_secret_at(map, labels[phrase.source.label].path, phrase.source.field, phrase.text)
+  }
+
+  prove every field: Field, text: Text {
+    if lists(all, field, text) { texts.has(text) }
   }
 
   Secrets {
     paths: labels.map(label => label.path),
-    sources,
+    sources: all.map(phrase => phrase.source),
     finder: Finder(texts),
-    labels: proof_only(labels),
+    map: proof_only(map),
   }
 }
 
-spec fn has_whole_texts(texts: [Text], label: Label) -> Bool {
-  every field: Field, text: Text {
-    if label.has_text(field, text) { texts.has(text) }
+fn phrases_of(labels: [Label], map: HeritageMap) -> List<Phrase> {
+  claim every phrase in result {
+    labels.get(phrase.source.label) is some(label)
+      and has_phrase(map, label, phrase.source.field, phrase.text)
   }
+
+  claim every label in labels {
+    every field: Field, text: Text {
+      if has_phrase(map, label, field, text) { lists(result, field, text) }
+    }
+  }
+
+  whole = whole_texts(labels, map)
+  cut = pieces_of(whole)
+
+  // The finder reports the first of phrases that are spelled alike, and a whole text matters more.
+  whole + cut
 }
 
-fn pieces_of(label: Label) -> List<Text> {
-  claim every piece: Text { result.has(piece) == has_piece(label, piece) }
+fn whole_texts(labels: [Label], map: HeritageMap) -> List<Phrase> {
+  claim every phrase in result { is_whole_text(phrase, labels, map) }
+  claim every label in labels {
+    every field: Field, text: Text {
+      if map.has_text(label, field, text) { lists(result, field, text) }
+    }
+  }
 
-  names = label.texts(:name)
-  var found = List<Text>()
-  for at, name in names {
-    invariant every piece: Text {
-      found.has(piece) == any done in names[..at] { is_piece_of(done, piece) }
+  var found = List<Phrase>(), named_paths = Set<Text>()
+  for at, label in labels {
+    invariant every phrase in found { is_whole_text(phrase, labels, map) }
+    invariant every done in labels[..at] {
+      every field: Field, text: Text {
+        if map.has_text(done, field, text) { lists(found, field, text) }
+      }
     }
 
-    found += pieces.of(name)
+    invariant every path in named_paths {
+      every name in map.sheet_names_for(path) { lists(found, :name, name) }
+    }
+
+    name = Source { label: at, field: :name }
+    add_phrases(edit found, label.texts(:name), name)
+
+    // Thousands of labels may share a path, so its names are only listed for the first.
+    if map.sheet_names.get(label.path) is some(names) and named_paths.add(label.path) {
+      add_phrases(edit found, names, name)
+    }
+
+    add_phrases(edit found, label.texts(:description), Source { label: at, field: :description })
   }
 
   found
 }
 
-fn add_phrases(
-  edit sources: List<Source>,
-  edit texts: List<Text>,
-  source: Source,
-  take more: List<Text>,
-) {
-  claim every text in old texts { texts.has(text) }
-  claim every text in old more { texts.has(text) }
-  claim every labels: List<Label> {
-    if are_in_step(labels, old sources, old texts)
-        and source.label < labels.size
-        and every text in old more { has_phrase(labels[source.label], source.field, text) } {
-      are_in_step(labels, sources, texts)
+spec fn is_whole_text(phrase: Phrase, labels: [Label], map: HeritageMap) -> Bool {
+  labels.get(phrase.source.label) is some(label)
+    and map.has_text(label, phrase.source.field, phrase.text)
+}
+
+spec fn lists(found: [Phrase], field: Field, text: Str) -> Bool {
+  opaque
+  any phrase in found { phrase.source.field == field and phrase.text == text }
+}
+
+fn add_phrases(edit found: List<Phrase>, take texts: List<Text>, source: Source) {
+  claim every phrase: Phrase {
+    found.has(phrase)
+      == ((old found).has(phrase) or (phrase.source == source and (old texts).has(phrase.text)))
+  }
+
+  claim every field: Field, text: Text {
+    lists(found, field, text)
+      == (lists(old found, field, text) or (field == source.field and (old texts).has(text)))
+  }
+
+  for text in take texts { found.push(Phrase { text, source }) }
+}
+
+fn pieces_of(whole: [Phrase]) -> List<Phrase> {
+  claim every piece in result { is_cut_from(piece, whole) }
+  claim every name: Text, piece: Text {
+    if lists(whole, :name, name) and is_piece_of(name, piece) { lists(result, :name, piece) }
+  }
+
+  var found = List<Phrase>()
+  for at, phrase in whole {
+    invariant every piece in found { is_cut_from(piece, whole) }
+    invariant every done in whole[..at] {
+      every piece: Text {
+        if done.source.field == :name and is_piece_of(done.text, piece) {
+          lists(found, :name, piece)
+        }
+      }
+    }
+
+    if phrase.source.field == :name {
+      add_phrases(edit found, pieces.of(phrase.text), phrase.source)
     }
   }
 
-  sources.grow_by(more.size, source)
-  texts.append(more)
+  found
+}
+
+spec fn is_cut_from(piece: Phrase, whole: [Phrase]) -> Bool {
+  piece.source.field == :name and any name in whole {
+    name.source == piece.source and is_piece_of(name.text, piece.text)
+  }
 }
 
 // Returns each secret once, however many of its phrases the text gives.
 pub fn Secrets.found_in(self, text: Str) -> List<Secret> {
-  claim is_all_given(result, text, @labels)
-  claim result.is_empty() == not @are_in(text)
+  claim is_all_given(result, text, @map)
+  claim result.is_empty() == not gives_secret(text, @map)
 
   indexes = @finder.find(text)
   given = Set.of(indexes.map(index => @sources[index])).keys()
@@ -196,44 +225,23 @@ pub fn Secrets.found_in(self, text: Str) -> List<Secret> {
   prove every index in indexes { given.has(@sources[index]) }
   prove every index in indexes {
     any secret in found {
-      secret.path == @labels[@sources[index].label].path and secret.field == @sources[index].field
+      secret.path == @paths[@sources[index].label] and secret.field == @sources[index].field
     }
   }
 
   prove every phrase in @finder.phrases {
-    if gives(text, phrase) { points_to(found, phrase, @labels) }
+    if gives(text, phrase) { points_to(found, phrase, @map) }
   }
 
-  prove every source in given {
-    source.label < @labels.size and gives_field(text, @labels[source.label], source.field)
+  prove every label: Label, field: Field, phrase: Text {
+    if @map.protects(label) and has_phrase(@map, label, field, phrase) {
+      is_secret_at(@map, label.path, field, phrase)
+    }
   }
 
-  prove if found.first() is some(first) {
-    any label in @labels { gives_field(text, label, first.field) }
+  prove gives_secret(text, @map) == any path: Text, field: Field, phrase: Text {
+    is_secret_at(@map, path, field, phrase) and gives(text, phrase)
   }
 
   found
-}
-
-// Returns the secrets of all the protected places and folders.
-pub fn Secrets.of_map(map: HeritageMap) -> Secrets {
-  claim result.labels == map.protected_labels()
-  claim result.are_those_of(map)
-
-  labels = map.protected_labels()
-  prove every text: Text {
-    gives_secret(text, map) == any label in labels { gives_label(text, label) }
-  } by {
-    labels_hold_the_secrets(text, map, labels)
-  }
-
-  Secrets.of(labels)
-}
-
-pub spec fn Secrets.are_those_of(self, map: HeritageMap) -> Bool {
-  every text: Text { gives_secret(text, map) == @are_in(text) }
-}
-
-pub spec fn Secrets.are_in(self, text: Str) -> Bool {
-  any label in @labels { gives_label(text, label) }
 }

@@ -21,21 +21,21 @@ pub type Sheet {
 
 spec fn are_levels_of(rows: [Row], levels: Map<Text, List<Level>>) -> Bool {
   every path: Text, level: Level {
-    (levels.get(path) is some(found) and found.has(level)) == gives_level(rows, path, level)
+    (levels.get(path) is some(found) and found.has(level)) == sets_level(rows, path, level)
   }
 }
 
 spec fn are_names_of(rows: [Row], names: Map<Text, List<Text>>) -> Bool {
   every path: Text, name: Text {
-    (names.get(path) is some(found) and found.has(name)) == gives_name(rows, path, name)
+    (names.get(path) is some(found) and found.has(name)) == adds_name(rows, path, name)
   }
 }
 
-spec fn gives_level(rows: [Row], path: Str, level: Level) -> Bool {
+spec fn sets_level(rows: [Row], path: Str, level: Level) -> Bool {
   any row in rows { row.path == path and sharing.parse_level(row.level) == level }
 }
 
-spec fn gives_name(rows: [Row], path: Str, name: Str) -> Bool {
+spec fn adds_name(rows: [Row], path: Str, name: Str) -> Bool {
   any row in rows { row.path == path and row.other_names.has(name) }
 }
 
@@ -67,7 +67,7 @@ pub fn Sheet.of(take rows: List<Row>) -> Sheet {
 }
 
 pub fn Sheet.levels_for(self, path: Str) -> List<Level> {
-  claim every level: Level { result.has(level) == gives_level(@rows, path, level) }
+  claim every level: Level { result.has(level) == sets_level(@rows, path, level) }
 
   @levels.get(path) else []
 }
