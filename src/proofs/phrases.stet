@@ -103,6 +103,6 @@ proof fn only_the_first_is_whole(candidates: [Entry], read: [u8]) {
 spec fn stands_for(entry: Entry, phrases: [Text], phrase: Str, text: Str) -> Bool {
   phrases.get(entry.index) is some(own)
     and are_spelled_alike(own, phrase)
-    and known_wordings(text) is some(wordings)
-    and any all_words in wordings { has_stretch(all_words, entry.letters) }
+    and known_wordings(text) is some(all_wordings)
+    and any all_words in all_wordings { has_stretch(all_words, entry.letters) }
 }
