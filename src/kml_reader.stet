@@ -1,13 +1,14 @@
 // Reads the office's KML map into places and folders, with the levels and names from its sheet.
-import html
-import html/editing
 import ./element_tree { Element, ElementTree }
 import ./geometry
-import ./heritage_map { Folder, HeritageMap, Label, Place }
-import ./kml_shapes { kml_tag }
-import ./plain_text { Prose, Words }
+import ./heritage_map { Folder, HeritageMap, Place }
+import ./kml_labels
+import ./kml_levels
+import ./kml_shapes
+import ./kml_tags { kml_tag, role }
 import ./sharing { Level }
 import ./sheet { BadRow, Sheet }
+import ./unread_fields
 
 pub type Refusal =
   | zipped
@@ -87,16 +88,6 @@ spec fn has_its_rows(map: HeritageMap, sheet: Sheet) -> Bool {
     and every folder in map.folders { sheet.is_applied_to(folder.label, folder.levels) }
 }
 
-type Role = folder | place | other
-
-// Overlays, links and tours count as places, so that their names are protected too.
-table role(tag: Str) -> Role {
-  "Document" or "Folder"               => :folder
-  "Placemark" or "GroundOverlay" or "PhotoOverlay" or "ScreenOverlay" => :place
-  "NetworkLink" or "gx:Tour" or "Tour" => :place
-  else                                 => :other
-}
-
 // `enclosing` has the levels of the parent and of all that's around it.
 fn read_children(
   edit map: HeritageMap,
@@ -115,9 +106,12 @@ fn read_children(
   for element in parent.children {
     match role(kml_tag(element)) {
       :folder => {
-        label = read_label(element, parent_path)
-        refuse_unread_fields(element, label.path, :folder)
-        levels = enclosing + read_levels(element, sheet, label.path)
+        label = kml_labels.label_of(element, parent_path)
+        if unread_fields.first_in(element) is some(field) {
+          fail Refusal.unread_field(label.path, field)
+        }
+
+        levels = enclosing + own_levels_of(element, sheet, label.path)
         prove sheet.is_applied_to(label, levels)
         map.paths.push(label.path)
         map.folders.push(Folder { label, levels })
@@ -147,9 +141,9 @@ fn read_place(
   claim if succeeds { stays_on_the_grid(result) }
   claim if succeeds { sheet.is_applied_to(result.label, result.own_levels) }
 
-  label = read_label(element, parent_path)
+  label = kml_labels.label_of(element, parent_path)
   shapes = kml_shapes.shapes_in(element) catch _ { fail Refusal.bad_coordinates(label.path) }
-  own_levels = read_levels(element, sheet, label.path)
+  own_levels = own_levels_of(element, sheet, label.path)
   place = Place { label, own_levels, enclosing_levels: enclosing, shapes, is_misplaced }
 
   // The review lists a place with no shape, but part of one would go missing unnoticed.
@@ -167,137 +161,12 @@ fn read_place(
   place
 }
 
-fn read_label(element: Element, parent_path: Str) -> Label {
-  var names = List<Text>(), descriptions = List<Text>(), with_hidden_words = List<Text>()
-  for child in element.children {
-    match kml_tag(child) {
-      "name" => names.push(plain_text.one_line(inner_text(child)))
-      "description" => {
-        Words { shown, with_hidden } = plain_text.from_html(inner_html(child))
-        descriptions.push(shown)
-        if take with_hidden is some(more) { with_hidden_words.push(more) }
-      }
-      else => {}
-    }
-  }
-
-  name = if names.is_empty() { "" } else { names.remove(0) }
-  description = if descriptions.is_empty() { "" } else { descriptions.remove(0) }
-  shown = if name.is_empty() { "(no name)" } else { name }
-  path = if parent_path.is_empty() { shown } else { "{parent_path} / {shown}" }
-  Label {
-    path,
-    name,
-    description,
-    extra_names: names,
-    extra_descriptions: descriptions,
-    with_hidden_words,
-  }
-}
-
-// All the text, at any depth, since the search would miss a name that was only partly read.
-fn inner_text(element: Element) -> Text {
-  var prose = Prose()
-  add_inner_text(edit prose, element)
-  prose.text
-}
-
-fn add_inner_text(edit prose: Prose, element: Element) {
-  prose.add(element.text)
-  for child in element.children {
-    is_apart = plain_text.may_stand_apart(child.tag, child.attributes)
-    if is_apart { prose.end_word() }
-    add_inner_text(edit prose, child)
-    if is_apart { prose.end_word() }
-    prose.add(child.tail)
-  }
-}
-
-// Some programs write a description's HTML as elements, without escaping it.
-fn inner_html(element: Element) -> Text {
-  var source = element.text
-  for child in element.children {
-    attributes = child.attributes.filter(((name, _)) => plain_text.sets_appearance(name))
-    start_tag = editing.written(html.Tag { name: child.tag, attributes })
-    source.add("{start_tag}{inner_html(child)}</{child.tag}>{child.tail}")
-  }
-
-  source
-}
-
-// A misspelled level is refused, since ignoring one on a folder could expose what's in it.
-fn read_levels(feature: Element, sheet: Sheet, path: Str) -> List<Level> {
+// Returns the levels that the sheet and the map set on the place or folder itself.
+fn own_levels_of(feature: Element, sheet: Sheet, path: Str) -> List<Level> {
   claim if succeeds {
     every level in sheet.levels_for(path) { result.has(level) }
   }
 
-  var levels = sheet.levels_for(path)
-  for fields in feature.children {
-    if kml_tag(fields) != "ExtendedData" { continue }
-    for value in sharing_values(fields) {
-      if value.is_blank() { continue }
-      levels.push(sharing.parse_level(value) else fail Refusal.unknown_level(path, value.trim()))
-    }
-  }
-
-  levels
-}
-
-// KML has three ways to write a field: <Data name="sharing"><value>, <SimpleData name="sharing">
-// inside <SchemaData>, and an element of one's own, such as <office:sharing>.
-fn sharing_values(element: Element) -> List<Text> {
-  if not is_level_field(element) {
-    return element.children.flat_map(child => sharing_values(child))
-  }
-
-  var values: List<Text> = [element.text]
-  for child in element.children {
-    if child.tag != "displayName" { values.push(inner_html(child)) }
-    values.push(child.tail)
-  }
-
-  values
-}
-
-fn field_names(element: Element) -> [Str; 2] { [element.attribute("name") else "", element.tag] }
-
-fn is_level_field(element: Element) -> Bool {
-  field_names(element).any(name => name.trim().equals_no_case_ascii("sharing"))
-}
-
-// Where an element is in a folder. A schema's columns and a description's HTML have names too, but
-// they aren't data fields.
-type Within = folder | extended_data | schema_or_html | other
-
-table Within.after(self, tag: Str) -> Within {
-  :folder | "ExtendedData"            => :extended_data
-  _       | "Schema" or "description" => :schema_or_html
-  :folder | _                         => :other
-  _       | _                         => self
-}
-
-// Staff may have meant such a field as the folder's level, and ignoring it could expose what's in
-// the folder. A place needs no such care, since it's withheld if no level is read.
-fn refuse_unread_fields(parent: Element, path: Str, parent_within: Within) {
-  for element in parent.children {
-    tag = kml_tag(element)
-    if role(tag) != :other { continue }
-    within = parent_within.after(tag)
-    is_field = within != :schema_or_html or element.tag is "Data" | "SimpleData"
-    if is_field
-        and field_names(element).first_where(name => name.lower_ascii().contains("sharing"))
-          is some(name)
-        and not (within == :extended_data and is_read_as_level(element)) {
-      fail Refusal.unread_field(path, name)
-    }
-
-    refuse_unread_fields(element, path, within)
-  }
-}
-
-// A blank field is no level, but <Data name="sharing" value="withheld"/> only looks blank.
-fn is_read_as_level(field: Element) -> Bool {
-  is_level_field(field)
-    and (sharing_values(field).any(value => not value.is_blank())
-      or field.attributes.all(((name, _)) => name is "name" | "id"))
+  in_map = kml_levels.levels_of(feature) catch e { fail Refusal.unknown_level(path, e.text) }
+  sheet.levels_for(path) + in_map
 }

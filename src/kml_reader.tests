@@ -1,6 +1,7 @@
+import ./heritage_map { Label }
 import ./samples { description, folder, kml, placemark, point, sharing_field }
 
-fn levels(body: Str) -> List<Level> { read(kml(body)).places.map(place => place.level()) }
+pub fn levels(body: Str) -> List<Level> { read(kml(body)).places.map(place => place.level()) }
 
 test "a place has its path, its name and the words of its description" {
   place = placemark(" Eagle\n Rock ", "public", description("A <b>tall</b> rock") + point("1,2"))
@@ -15,72 +16,11 @@ test "a place has its path, its name and the words of its description" {
   expect map.places[0].shapes.size == 1
 }
 
-test "a description's HTML needn't be escaped" {
-  place = placemark("a", "", "<description>A <b>tall</b> rock<p>Steep</p></description>")
-  expect read(kml(place)).places[0].label.description == "A tall rock\nSteep"
-}
-
-fn words_of(description_element: Str) -> Text {
-  read(kml(placemark("a", "public", description_element))).places[0].label.description
-}
-
-test "hidden words are dropped from HTML that isn't escaped" {
-  hidden = each(`<div style="display:none">graves behind</div>`, `<p hidden="">graves behind</p>`)
-  expect words_of("<description>Museum{hidden}</description>") == "Museum"
-}
-
-table Markup | tag: Str | attributes: Str {
-  bold       | "b"      | ""
-  floated    | "b"      | ` style="float: left"`
-  classed    | "i"      | ` class="icon"`
-  link       | "a"      | ` href="graves.html" title="&quot;&gt;graves"`
-  paragraph  | "p"      | ""
-  hidden     | "p"      | ` hidden=""`
-  not_shown  | "div"    | ` style='font-family: "A>B"; display: none'`
-  invisible  | "SPAN"   | ` STYLE="visibility: hidden"`
-}
-
-type Piece = word(u8) | open(Markup) | close
-type Pieces = List<Piece> where it.size <= 190
-
-test "a description reads the same as elements as it does in CDATA" (pieces: Pieces) {
-  var html = "", open = List<Markup>()
-  for piece in pieces {
-    match piece {
-      :word(number) => html.add("{number}")
-      :open(markup) => {
-        html.add("<{markup.tag}{markup.attributes}>")
-        open.push(markup)
-      }
-      :close => if open.pop() is some(markup) { html.add("</{markup.tag}>") }
-    }
-  }
-
-  html += open.reversed().map(markup => "</{markup.tag}>").join("")
-  expect words_of("<description>{html}</description>") == words_of(description(html))
-}
-
 test "a folder's level reaches all the way in, and not to what follows it" {
   inner = folder("inner", "public", placemark("a", "public") + placemark("b", ""))
   expect levels(folder("outer", "restricted", inner) + placemark("c", "public"))
     == [:restricted, :withheld, :public]
   expect levels("<Document>{sharing_field("withheld")}{inner}</Document>") == [:withheld, :withheld]
-}
-
-test "a level is read from each kind of data field" {
-  field = each(
-    `<Data name="Sharing"><displayName>Who sees it</displayName><value> Restricted </value></Data>`,
-    `<Data name="sharing">restricted</Data>`,
-    `<SchemaData schemaUrl="#s"><SimpleData name="SHARING">restricted</SimpleData></SchemaData>`,
-    `<o:sharing xmlns:o="urn:office">restricted</o:sharing>`,
-    `<Data name="sharing"><value>public</value></Data><Data name="sharing"><value>restricted</value></Data>`,
-  )
-  expect levels(placemark("a", "", "<ExtendedData>{field}</ExtendedData>")) == [:restricted]
-}
-
-test "a blank level, or another field's value, is no level" {
-  other = `<ExtendedData><Data name="access"><value>public</value></Data></ExtendedData>`
-  expect levels(placemark("a", " ") + placemark("b", "", other)) == [:withheld, :withheld]
 }
 
 test "a place that's in anything but a folder is withheld" {
@@ -231,76 +171,4 @@ test "proper shapes aren't refused, and nor are coordinates that belong to no sh
 
   overlay = "{sharing_field("restricted")}<LatLonQuad>{elsewhere}</LatLonQuad>"
   expect levels("<GroundOverlay>{overlay}</GroundOverlay>") == [:restricted]
-}
-
-// A way to write a data field.
-type FieldForm = with_value | simple | array | own_tag | own_name | in_attribute
-
-fn FieldForm.of(self, name: Str, value: Str) -> Text {
-  match self {
-    :with_value => "<Data name=\"{name}\"><value>{value}</value></Data>"
-    :simple => "<SimpleData name=\"{name}\">{value}</SimpleData>"
-    :array => "<SimpleArrayData name=\"{name}\"><value>{value}</value></SimpleArrayData>"
-    :own_tag => "<{name}>{value}</{name}>"
-    :own_name => "<o:field xmlns:o=\"urn:office\" name=\"{name}\">{value}</o:field>"
-    :in_attribute => "<Data name=\"{name}\" value=\"{value}\"/>"
-  }
-}
-
-table Holder | tag: Str {
-  extended   | "ExtendedData"
-  misspelled | "extendeddata"
-  schema     | "SchemaData"
-  old        | "Metadata"
-  style      | "Style"
-}
-
-type Holders = List<Holder> where it.size <= 3
-type Letter = u8 where it is 'a'..='z' | 'A'..='Z' | '_'
-
-fn spelled(letters: [Letter]) -> Text { letters.map(letter => "{Char(letter)}").join("") }
-
-// The claims start from the levels as they were read, so this starts from the fields in the file.
-test "a folder's field with sharing in its name sets its level, or is named in a refusal" (
-  form: FieldForm,
-  holders: Holders,
-  affixes: (List<Letter>, List<Letter>),
-  capitals: [Bool; 7],
-  has_other_level: Bool,
-) {
-  word = spelled(List.filled_by(7, at => if capitals[at] { "SHARING"[at] } else { "sharing"[at] }))
-  name = each(word, spelled(affixes.0) + word + spelled(affixes.1))
-  var field = form.of(name, "withheld")
-  for holder in holders { field = "<{holder.tag}>{field}</{holder.tag}>" }
-
-  tag = each("Folder", "Document")
-  other = sharing_field(if has_other_level { "public" } else { "" })
-  graves = "<{tag}><name>Graves</name>{other}{placemark("a", "public")}{field}</{tag}>"
-  is_level = name == word and holders.last() == :extended and form != :in_attribute
-  found = levels(folder("Sites", "", graves)) catch e {
-    expect not is_level
-    expect e.message().starts_with("\"Sites / Graves\" has a field \"{name}\"")
-    return
-  }
-
-  expect is_level and found == [:withheld]
-}
-
-test "a field is found in a folder's description or schema too" {
-  tag = each("description", "Schema")
-  field = each(FieldForm.with_value, FieldForm.simple).of("sharing", "withheld")
-  expect read(kml(folder("Graves", "", "<{tag}>{field}</{tag}>"))) fails _
-}
-
-test "what isn't a folder's own unread field doesn't refuse the map" {
-  notes = `<ExtendedData><Data name="sharing notes"><value>withheld</value></Data></ExtendedData>`
-  other = each(
-    `<Schema name="sharing"><SimpleField name="sharing level" type="string"/></Schema>`,
-    `<description><p><a name="sharing">Sharing</a> is by request</p></description>`,
-    `<Style id="sharing"/>`,
-    `<ExtendedData><Data name="notes"><value>sharing</value></Data></ExtendedData>`,
-    `<ExtendedData><Data name="sharing" id="a"><value> </value></Data></ExtendedData>`,
-    "<Update><Placemark>{notes}</Placemark><GroundOverlay>{notes}</GroundOverlay></Update>",
-  )
-  expect levels(folder("Sites", "", placemark("a", "public", notes) + other))[0] == :public
 }

@@ -1,19 +1,9 @@
 // Reads a placemark's shapes from KML's elements.
 import ./element_tree { Element }
+import ./kml_tags { kml_tag }
 import ./shapes { Polygon, Position, Shape }
 
 pub data BadCoordinates {}
-
-// Returns the tag if it's KML's, or "gx:" and the tag if it's one of Google's extensions. Any other
-// vocabulary's tag is "", so that its <name>, say, isn't taken for KML's.
-pub fn kml_tag(element: Element) -> Text {
-  vocabulary = element.namespace.trim_prefix("http://").trim_prefix("https://")
-  if vocabulary.starts_with("www.google.com/kml/ext/") { return "gx:{element.tag}" }
-  is_kml = vocabulary.is_empty()
-    or vocabulary.starts_with("www.opengis.net/kml/")
-    or vocabulary.starts_with("earth.google.com/kml/")
-  if is_kml { element.tag } else { "" }
-}
 
 // Returns the text of the first child with this tag, or "" if there's none.
 fn child_text(parent: Element, tag: Str) -> Str {
