@@ -71,7 +71,7 @@ pub fn read(source: [u8], sheet: Sheet = Sheet.of([])) -> HeritageMap {
   if kml_tag(root) != "kml" { fail Refusal.not_kml }
 
   var map = HeritageMap {}
-  read_children(edit map, root, sheet, "", [], is_misplaced: false)
+  read_children(edit map, root, sheet, "", :folders([]))
   map.sheet_names = sheet.names
   if sheet.first_bad_row(map) is some(bad) { fail Refusal.bad_row(bad) }
   map
@@ -88,14 +88,23 @@ spec fn has_its_rows(map: HeritageMap, sheet: Sheet) -> Bool {
     and every folder in map.folders { sheet.is_applied_to(folder.label, folder.levels) }
 }
 
-// `enclosing` has the levels of the parent and of all that's around it.
+// An element is either in nothing but folders, which have these levels, or is misplaced.
+type Surroundings = folders(List<Level>) | misplaced
+
+// What's in anything but a folder, such as a tour's update, isn't on the map that staff see.
+fn Surroundings.levels(self) -> List<Level> {
+  match self {
+    :folders(levels) => levels
+    :misplaced => [:withheld]
+  }
+}
+
 fn read_children(
   edit map: HeritageMap,
   parent: Element,
   sheet: Sheet,
   parent_path: Str,
-  enclosing: [Level],
-  is_misplaced: Bool,
+  around: Surroundings,
 ) {
   claim if every place in (old map).places { stays_on_the_grid(place) } {
     every place in map.places { stays_on_the_grid(place) }
@@ -111,40 +120,38 @@ fn read_children(
           fail Refusal.unread_field(label.path, field)
         }
 
-        levels = enclosing + own_levels_of(element, sheet, label.path)
+        levels = around.levels() + own_levels_of(element, sheet, label.path)
         prove sheet.is_applied_to(label, levels)
         map.paths.push(label.path)
         map.folders.push(Folder { label, levels })
-        read_children(edit map, element, sheet, label.path, levels, is_misplaced)
+        inside: Surroundings = if around == :misplaced { :misplaced } else { :folders(levels) }
+        read_children(edit map, element, sheet, label.path, inside)
       }
       :place => {
-        place = read_place(element, sheet, parent_path, enclosing, is_misplaced)
+        place = read_place(element, sheet, parent_path, around)
         map.paths.push(place.label.path)
         map.places.push(place)
-        read_children(edit map, element, sheet, parent_path, [:withheld], is_misplaced: true)
+        read_children(edit map, element, sheet, parent_path, :misplaced)
       }
-
-      // A place in anything but a folder, such as a tour's update, isn't on the map that staff see.
-      :other =>
-        read_children(edit map, element, sheet, parent_path, [:withheld], is_misplaced: true)
+      :other => read_children(edit map, element, sheet, parent_path, :misplaced)
     }
   }
 }
 
-fn read_place(
-  element: Element,
-  sheet: Sheet,
-  parent_path: Str,
-  enclosing: [Level],
-  is_misplaced: Bool,
-) -> Place {
+fn read_place(element: Element, sheet: Sheet, parent_path: Str, around: Surroundings) -> Place {
   claim if succeeds { stays_on_the_grid(result) }
   claim if succeeds { sheet.is_applied_to(result.label, result.own_levels) }
 
   label = kml_labels.label_of(element, parent_path)
   shapes = kml_shapes.shapes_in(element) catch _ { fail Refusal.bad_coordinates(label.path) }
   own_levels = own_levels_of(element, sheet, label.path)
-  place = Place { label, own_levels, enclosing_levels: enclosing, shapes, is_misplaced }
+  place = Place {
+    label,
+    own_levels,
+    enclosing_levels: around.levels(),
+    shapes,
+    is_misplaced: around == :misplaced,
+  }
 
   // The review lists a place with no shape, but part of one would go missing unnoticed.
   if place.level() == :restricted
