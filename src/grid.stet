@@ -2,7 +2,7 @@
 //
 // The grid starts at longitude 0 and latitude 0. A square has its south and west sides but not its
 // north and east ones, except at the north pole and the 180th meridian, where the grid ends.
-part proofs/merging, proofs/lines, proofs/rings
+part proofs/merging, proofs/points, proofs/lines, proofs/rings
 
 import ./geometry { along, column_at, is_in_square, line_reaches, passes_through, row_at }
 import ./shapes { Latitude, Longitude, Position, Shape, units_per_degree }
@@ -114,13 +114,6 @@ pub spec fn covers(shape: Shape, row: Int, column: Int) -> Bool {
 
 // To a proof, this is none if the call runs out of memory, so `covers` always has a value.
 fn known_cover(shape: Shape) -> List<Run>? { cover(shape) }
-
-pub proof fn a_point_gets_its_own_square(position: Position) {
-  claim cover(:point(position)) is [run]
-    and run.row == row_of(position.latitude)
-    and run.west == column_of(position.longitude)
-    and run.east == run.west
-}
 
 // A straight stretch of a line, whichever way it was drawn.
 type Segment { south: Position, north: Position } where south.latitude <= north.latitude

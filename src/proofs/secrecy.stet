@@ -1,9 +1,10 @@
 // What staff can change in their map with no change to the shared file, whatever the margin.
 part of kml_writer
 
-import ./grid
-import ./heritage_map { Field, Label }
-import ./secrets { gives_secret, has_phrase, mentions }
+import ../geometry { is_in_square }
+import ../grid
+import ../heritage_map { Field, Label }
+import ../secrets { gives_secret, has_phrase, mentions }
 
 spec fn are_in_one_square(a: Position, b: Position) -> Bool {
   is_in_square(b, row_at(a.latitude), column_at(a.longitude))
