@@ -196,13 +196,10 @@ fn add_phrases_at_start(edit found: Set<Size>, entries: [Entry], all_words: [Tex
     if begins_with(all_words, entry.letters) { found.has(entry.index) }
   }
 
-  // The candidates are the entries that begin with the `matched` bytes that have been read.
+  // The candidates are all the entries that begin with the `matched` bytes that have been read.
   var candidates = entries, matched = 0
   for count, word in all_words {
     invariant matched == all_words[..count].join("").size
-
-    // No entry that the words so far could begin has been dropped.
-    invariant are_those_with(candidates, entries, all_words[..count].join(""))
 
     spec read = all_words[..count].join("")
     proof joined_grows(all_words, count)

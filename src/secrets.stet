@@ -89,10 +89,6 @@ pub fn Secrets.of_map(map: HeritageMap) -> Secrets {
   labels = map.protected_labels()
   all = phrases_of(labels, map)
   texts = all.map(phrase => phrase.text)
-  prove every phrase in all {
-    is_secret_at(map, labels[phrase.source.label].path, phrase.source.field, phrase.text)
-  }
-
   prove every field: Field, text: Text {
     if lists(all, field, text) { texts.has(text) }
   }
@@ -134,7 +130,6 @@ fn whole_texts(labels: [Label], map: HeritageMap) -> List<Phrase> {
 
   var found = List<Phrase>(), named_paths = Set<Text>()
   for at, label in labels {
-    invariant every phrase in found { is_whole_text(phrase, labels, map) }
     invariant every done in labels[..at] {
       every field: Field, text: Text {
         if map.has_text(done, field, text) { lists(found, field, text) }

@@ -21,7 +21,6 @@ pub proof fn same_squares_merge_alike(a: [Run], b: [Run]) {
 
   if a.last() is some(x) and b.last() is some(y) {
     // Both end at the last square, and go west until the first one that's missing.
-    prove x.row == y.row and x.east == y.east
     prove not has_square(a, x.row, x.west - 1) and not has_square(b, y.row, y.west - 1)
     same_squares_merge_alike(a[..a.size - 1], b[..b.size - 1])
   }

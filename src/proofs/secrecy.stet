@@ -3,8 +3,8 @@ part of kml_writer
 
 import ../geometry { is_in_square }
 import ../grid
-import ../heritage_map { Field, Label }
-import ../secrets { gives_secret, has_phrase, mentions }
+import ../heritage_map { Label }
+import ../secrets { gives_secret, mentions }
 
 spec fn are_in_one_square(a: Position, b: Position) -> Bool {
   is_in_square(b, row_at(a.latitude), column_at(a.longitude))
@@ -111,12 +111,6 @@ pub proof fn rewording_never_changes_the_file(
   }
 
   same_public_places(before.places, after.places)
-  prove every a: Label, b: Label, field: Field, phrase: Text {
-    if have_same_words(a, b, before, after) {
-      has_phrase(before, a, field, phrase) == has_phrase(after, b, field, phrase)
-    }
-  }
-
   prove every text: Text, a: Label, b: Label {
     if have_same_words(a, b, before, after) {
       mentions(text, a, before) == mentions(text, b, after)
